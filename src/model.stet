@@ -60,6 +60,8 @@ pub Link is Row {
 
 pub fn Link.is_protected(self) -> Bool { @protected == true }
 
+pub fn Link.is_inside(self, group: Set<Code>) -> Bool { group.has(@from) and group.has(@to) }
+
 pub data Gauge is Json, Row { id: Code, basin: Code }
 
 pub type Count = Int where 1 <= it <= 1_000_000
