@@ -28,17 +28,25 @@ pub fn unreachable(group: Set<Code>, links: [Link]) -> List<Code> {
   first = members.first() else return []
   reached = reached_from(first, group, links)
   missed = members.filter(member => not reached.has(member))
-  prove if missed.is_empty() { every member in group { reached.has(member) } }
-  prove every side: Set<Code> {
-    if is_uncrossed(side, group, links) { every id in reached { side.has(id) == side.has(first) } }
+  prove if missed.is_empty() {
+    every member in group { reached.has(member) }
   }
+
+  prove every side: Set<Code> {
+    if is_uncrossed(side, group, links) {
+      every id in reached { side.has(id) == side.has(first) }
+    }
+  }
+
   missed
 }
 
 fn reached_from(start: Code, group: Set<Code>, links: [Link]) -> Set<Code> {
   claim result.has(start) and is_uncrossed(result, group, links)
   claim every side: Set<Code> {
-    if is_uncrossed(side, group, links) { every id in result { side.has(id) == side.has(start) } }
+    if is_uncrossed(side, group, links) {
+      every id in result { side.has(id) == side.has(start) }
+    }
   }
 
   neighbors = neighbors_inside(group, links)
