@@ -1,0 +1,115 @@
+// Merges a group of basins into one.
+import ./basins { total_area, total_storage }
+import ./model { Code, Gauge, Link, Model, Rain }
+import ./obstacles { Obstacles, blocks, may_merge }
+
+// Whether something that was on the basin `before` is on the right one `after` the merge.
+pub spec fn follows(before: Code, after: Code, group: Set<Code>, into: Code) -> Bool {
+  if group.has(before) { after == into } else { after == before }
+}
+
+// Whether the links that survive are just those with an end outside the group, and nothing has
+// changed in them but which basin each end is on.
+pub spec fn links_follow(before: [Link], after: [Link], group: Set<Code>, into: Code) -> Bool {
+  surviving = before.filter(link => not (group.has(link.from) and group.has(link.to)))
+  after.size == surviving.size and every at, link in after {
+    link == Link { ..surviving[at], from: link.from, to: link.to }
+      and follows(surviving[at].from, link.from, group, into)
+      and follows(surviving[at].to, link.to, group, into)
+  }
+}
+
+pub spec fn protected_count(links: [Link]) -> Int { links.count(link => link.protected == true) }
+
+// Returns the model with one new basin, `into`, in place of the group's, or fails with the
+// Obstacles. It only needs the group's basins and all that's attached to them, so `model` may be
+// just that part of a network.
+pub fn merge(model: Model, group: Set<Code>, into: Code) -> Model {
+  require any basin in model.basins { group.has(basin.id) }
+  require every basin in model.basins { basin.storage.size == model.levels.size }
+  claim succeeds == may_merge(model, group)
+  claim if fails Obstacles { protected_barriers, .. } {
+    protected_barriers == model.links.filter(link => blocks(link, group))
+  }
+
+  claim if succeeds {
+    result.levels == model.levels and result.scenarios == model.scenarios
+  }
+
+  claim if succeeds { total_area(result.basins) == total_area(model.basins) }
+  claim if succeeds {
+    every level in 0..model.levels.size {
+      total_storage(result.basins, level) == total_storage(model.basins, level)
+    }
+  }
+
+  // The other basins are untouched, and the new one has every member's target level.
+  claim if succeeds {
+    result.basins.last() is some(new)
+      and new.id == into
+      and result.basins == model.basins.filter(basin => not group.has(basin.id)) + [new]
+      and every basin in model.basins {
+        if group.has(basin.id) { basin.target_level == new.target_level }
+      }
+  }
+
+  claim if succeeds { links_follow(model.links, result.links, group, into) }
+
+  // Whatever the rules above allow, no protected barrier is ever lost.
+  claim if succeeds {
+    protected_count(result.links) == protected_count(model.links)
+  }
+
+  claim if succeeds {
+    result.gauges.size == model.gauges.size and every at, gauge in result.gauges {
+      gauge.id == model.gauges[at].id and follows(model.gauges[at].basin, gauge.basin, group, into)
+    }
+  }
+
+  claim if succeeds {
+    result.rainfall.size == model.rainfall.size and every at, rain in result.rainfall {
+      rain == Rain { ..model.rainfall[at], basin: rain.basin }
+        and follows(model.rainfall[at].basin, rain.basin, group, into)
+    }
+  }
+
+  found = obstacles.find(model, group)
+  if not found.is_empty() { fail found }
+
+  members = model.basins.filter(basin => group.has(basin.id))
+  others = model.basins.filter(basin => not group.has(basin.id))
+  combined = basins.combine(members, into)
+  prove every level in 0..model.levels.size {
+    total_storage(others + [combined], level) == total_storage(model.basins, level)
+  } by {
+    prove total_storage(members, level) + total_storage(others, level)
+      == total_storage(model.basins, level)
+    prove total_storage([combined], level) == total_storage(members, level)
+  }
+
+  Model {
+    levels: model.levels,
+    basins: others + [combined],
+    links: reattach_links(model.links, group, into),
+    gauges: model.gauges.map(gauge => Gauge { ..gauge, basin: moved(gauge.basin, group, into) }),
+    scenarios: model.scenarios,
+    rainfall: model.rainfall.map(rain => Rain { ..rain, basin: moved(rain.basin, group, into) }),
+  }
+}
+
+fn reattach_links(links: [Link], group: Set<Code>, into: Code) -> List<Link> {
+  claim links_follow(links, result, group, into)
+  claim if every link in links { not blocks(link, group) } {
+    protected_count(result) == protected_count(links)
+  }
+
+  links.filter(link => not link.is_inside(group)).map(link => Link {
+    ..link,
+    from: moved(link.from, group, into),
+    to: moved(link.to, group, into),
+  })
+}
+
+fn moved(basin: Code, group: Set<Code>, into: Code) -> Code {
+  if group.has(basin) { into } else { basin }
+}
