@@ -6,8 +6,9 @@ import keys
 import sql { Row }
 import server/auth
 import server/http { SignedIn, Staff }
-import server/row_ids
+import server/row_ids { Id }
 import server/tables
+import server/verbs
 
 // ## Callers
 
@@ -15,6 +16,14 @@ import server/tables
 pub type Role = reviewer | modeler | admin
 pub Role is Json
 pub Role is Row
+
+// A modeler or an admin. A reviewer only reads.
+pub type Modeler = verbs.HasRole<Text, 1>
+expect Int(Role.modeler) == 1
+
+pub fn account_id(modeler: Modeler) -> Int {
+  modeler.caller.id.to_int() else panic("sign_in gives every caller their account's number")
+}
 
 // The first migration adds this account, which is an admin.
 const admin_id: Str = "1"
@@ -64,3 +73,93 @@ pub Networks is row_ids.Table {
 
 // The accounts are one team, so each may read every network.
 pub fn networks(_: SignedIn<Text>) -> sql.Rows<Networks> { Networks.rows().read_only() }
+
+pub fn own_networks(modeler: Modeler) -> sql.Writable<Networks, sql.Everyone> {
+  Networks.rows().restrict_to("owner_id = {account_id(modeler)}")
+}
+
+// ## A network's contents
+
+pub type Basins {}
+
+Basins is tables.OfParent {
+  Parent = Networks
+  name = "basin"
+  parent_column = "network_id"
+}
+
+pub type Links {}
+
+Links is tables.OfParent {
+  Parent = Networks
+  name = "link"
+  parent_column = "network_id"
+  mentions = ["from_basin", "to_basin"]
+}
+
+pub type Gauges {}
+
+Gauges is tables.OfParent {
+  Parent = Networks
+  name = "gauge"
+  parent_column = "network_id"
+  mentions = ["basin"]
+}
+
+pub type Scenarios {}
+
+Scenarios is tables.OfParent {
+  Parent = Networks
+  name = "scenario"
+  parent_column = "network_id"
+}
+
+pub type Rainfall {}
+
+Rainfall is tables.OfParent {
+  Parent = Networks
+  name = "rain"
+  parent_column = "network_id"
+  mentions = ["scenario", "basin"]
+}
+
+pub data Readable {
+  network: sql.Rows<Networks>,
+  basins: sql.Rows<Basins>,
+  links: sql.Rows<Links>,
+  gauges: sql.Rows<Gauges>,
+  scenarios: sql.Rows<Scenarios>,
+  rainfall: sql.Rows<Rainfall>,
+}
+
+pub fn readable(_: SignedIn<Text>, id: Id<Networks>) -> Readable {
+  network = Networks.rows().where("id = {id}")
+  Readable {
+    network: network.read_only(),
+    basins: Basins.under(network.as_parents()).readable(),
+    links: Links.under(network.as_parents()).readable(),
+    gauges: Gauges.under(network.as_parents()).readable(),
+    scenarios: Scenarios.under(network.as_parents()).readable(),
+    rainfall: Rainfall.under(network.as_parents()).readable(),
+  }
+}
+
+pub data Writable {
+  basins: sql.Writable<Basins>,
+  links: sql.Writable<Links>,
+  gauges: sql.Writable<Gauges>,
+  scenarios: sql.Writable<Scenarios>,
+  rainfall: sql.Writable<Rainfall>,
+}
+
+// A write to these fails with 404 unless the network is the modeler's own.
+pub fn writable(modeler: Modeler, id: Id<Networks>) -> Writable {
+  own = own_networks(modeler).as_parents()
+  Writable {
+    basins: Basins.under(own).writable().under_parent(id),
+    links: Links.under(own).writable().under_parent(id),
+    gauges: Gauges.under(own).writable().under_parent(id),
+    scenarios: Scenarios.under(own).writable().under_parent(id),
+    rainfall: Rainfall.under(own).writable().under_parent(id),
+  }
+}

@@ -33,5 +33,58 @@ pub Migrations is db.Schema {
         create index network_by_owner on network (owner_id)
         """,
     ),
+    db.step("add_levels", "alter table network add column levels numeric[] not null"),
+    db.step(
+      "create_model_tables",
+      """
+        create table basin (
+          network_id bigint not null references network on delete cascade,
+          id text collate "C" not null,
+          area numeric not null check (area > 0),
+          target_level numeric not null,
+          storage numeric[] not null,
+          primary key (network_id, id));
+
+        create table link (
+          network_id bigint not null references network on delete cascade,
+          id text collate "C" not null,
+          kind text not null check (kind in ('channel', 'pump', 'barrier')),
+          from_basin text collate "C" not null,
+          to_basin text collate "C" not null check (to_basin <> from_basin),
+          capacity numeric check ((capacity is not null) = (kind = 'pump')),
+          protected boolean check ((protected is not null) = (kind = 'barrier')),
+          primary key (network_id, id),
+          foreign key (network_id, from_basin) references basin,
+          foreign key (network_id, to_basin) references basin);
+        create index link_by_from on link (network_id, from_basin);
+        create index link_by_to on link (network_id, to_basin);
+
+        create table gauge (
+          network_id bigint not null references network on delete cascade,
+          id text collate "C" not null,
+          basin text collate "C" not null,
+          primary key (network_id, id),
+          foreign key (network_id, basin) references basin);
+        create index gauge_by_basin on gauge (network_id, basin);
+
+        create table scenario (
+          network_id bigint not null references network on delete cascade,
+          id text collate "C" not null,
+          step_minutes bigint not null,
+          steps bigint not null,
+          primary key (network_id, id));
+
+        create table rain (
+          network_id bigint not null references network on delete cascade,
+          scenario text collate "C" not null,
+          basin text collate "C" not null,
+          area numeric not null check (area > 0),
+          depths numeric[] not null,
+          foreign key (network_id, scenario) references scenario,
+          foreign key (network_id, basin) references basin);
+        create index rain_by_scenario on rain (network_id, scenario, basin);
+        create index rain_by_basin on rain (network_id, basin)
+        """,
+    ),
   ]
 }

@@ -1,9 +1,12 @@
 // These tests run the real server beside an empty database, on a simulated network and clock.
 import json
 import keys { FakeKeys }
+import sql
 import server/db { Schema }
 import server/scenarios { TestClient, anonymous, as_user }
 import server/test_db
+import ./model { Model }
+import ./samples { polder, polder_upload }
 
 with scenarios
 
@@ -36,5 +39,49 @@ test "only an admin hands out tokens, and a new token ends the last one" {
     expect ann.post("/accounts/2/token", "").status() == 403
     expect admin().post("/accounts/2/token", "").status() == 201
     expect ann.get("/networks").status() == 401
+  })
+}
+
+// Returns the network's path.
+fn upload(modeler: TestClient, body: Str = polder_upload) -> Text {
+  "/networks/{modeler.post("/networks", body).int_at("id")}"
+}
+
+fn model_of(reader: TestClient, network: Str) -> Model {
+  json.decode<Model>(reader.get("{network}/model").body)
+}
+
+test "a reviewer reads back exactly what a modeler uploaded, but can't upload" {
+  with_server(() => {
+    (ann, rex) = (add_account("ann"), add_account("rex", :reviewer))
+    network = upload(ann)
+    _ = upload(ann, polder_upload.replace("north", "other"))
+    expect model_of(rex, network) == polder()
+    expect rex.get("/networks").text_at("items.0.name") == "Polder"
+    expect rex.get("/networks/99/model").status() == 404
+    expect rex.post("/networks", polder_upload).status() == 403
+  })
+}
+
+test "a flawed upload is refused with the field at fault, and nothing is saved" {
+  with_server(() => {
+    ann = add_account("ann")
+    reply = ann.post("/networks", polder_upload.replace(`"to": "town"`, `"to": "sea"`))
+    expect reply.status() == 400 and reply.text_at("field") == "model.links[0].to"
+    expect ann.post("/networks", polder_upload.replace("protected", "protect")).status() == 400
+    expect ann.post("/networks", polder_upload.replace("900.2", "900.2001")).status() == 400
+    expect ann.get("/networks").int_at("items.size") == 0
+  })
+}
+
+const admins_networks: Sql = """
+  insert into network (name, owner_id, levels) select 'old', 1, array[0] from generate_series(1, 999)
+  """
+
+test "a modeler can't keep more networks than the quota" {
+  test_db.run(main, database.Migrations.steps, inserts: [admins_networks], () => {
+    expect admin().post("/networks", polder_upload).status() == 201
+    expect admin().post("/networks", polder_upload).text_at("code") == "too_many_networks"
+    expect add_account("bo").post("/networks", polder_upload).status() == 201
   })
 }
