@@ -1,10 +1,12 @@
 // Who is calling, and which rows they may reach. A statement takes each table from one of these
 // functions, so a handler can't forget a rule.
 
+import error
 import json { Json }
 import keys
 import sql { Row }
 import server/auth
+import server/db { Tx }
 import server/http { SignedIn, Staff }
 import server/row_ids { Id }
 import server/tables
@@ -63,7 +65,7 @@ pub type Networks {}
 
 Networks is tables.Shared {
   name = "network"
-  fixed = ["owner_id"]
+  fixed = ["owner_id", "original_id"]
 }
 
 pub Networks is row_ids.Table {
@@ -76,6 +78,21 @@ pub fn networks(_: SignedIn<Text>) -> sql.Rows<Networks> { Networks.rows().read_
 
 pub fn own_networks(modeler: Modeler) -> sql.Writable<Networks, sql.Everyone> {
   Networks.rows().restrict_to("owner_id = {account_id(modeler)}")
+}
+
+pub data Network is Json, Row {
+  id: Id<Networks>,
+  name: Text,
+  owner_id: Int,
+  original_id: Int?,  // The upload that this descends from, or none if it's an upload itself.
+  created_at: Moment,
+}
+
+// Locks a network that the modeler is about to change, so that changes to it take turns.
+pub fn lock_own(modeler: Modeler, edit tx: Tx, id: Id<Networks>) -> Network {
+  if tx.find_for_update<Network>(own_networks(modeler), id) is some(network) { return network }
+  _ = error.found(tx.find<Network>(networks(modeler.caller), id))
+  fail error.forbidden("that network is another modeler's, so make your own copy of it")
 }
 
 // ## A network's contents

@@ -86,5 +86,12 @@ pub Migrations is db.Schema {
         create index rain_by_basin on rain (network_id, basin)
         """,
     ),
+    db.step(
+      "add_original",
+      """
+        alter table network add column original_id bigint references network;
+        create index network_by_original on network (original_id)
+        """,
+    ),
   ]
 }

@@ -85,3 +85,47 @@ test "a modeler can't keep more networks than the quota" {
     expect add_account("bo").post("/networks", polder_upload).status() == 201
   })
 }
+
+fn copy_of(modeler: TestClient, network: Str) -> Text {
+  "/networks/{modeler.post("{network}/copies", `{"name":"Coarse"}`).int_at("id")}"
+}
+
+test "a summary has the counts and the totals" {
+  with_server(() => {
+    ann = add_account("ann")
+    _ = upload(ann)
+    summary = ann.get(upload(ann))
+    expect summary.json_at("counts") == `{"basins":5,"links":6,"gauges":2,"scenarios":1}`
+    expect summary.json_at("total_area") == "73000.75"
+    expect summary.json_at("total_storage.1") == `{"level":-1.500,"volume":6800.500}`
+    expect summary.int_at("total_storage.size") == 3
+    expect ann.get("/networks/99").status() == 404
+  })
+}
+
+test "any modeler may copy a network, and a copy of a copy names the same original" {
+  with_server(() => {
+    (ann, bo) = (add_account("ann"), add_account("bo"))
+    original = upload(ann)
+    second = copy_of(bo, copy_of(ann, original))
+    expect model_of(bo, second) == polder()
+    expect bo.get(second).int_at("original_id") == bo.get(original).int_at("id")
+    expect bo.get(second).int_at("owner_id") == 3
+    expect bo.post("/networks/99/copies", `{"name":"x"}`).status() == 404
+    expect add_account("rex", :reviewer).post("{original}/copies", `{"name":"x"}`).status() == 403
+  })
+}
+
+test "only its owner deletes a network, and an original outlives its copies" {
+  with_server(() => {
+    (ann, bo) = (add_account("ann"), add_account("bo"))
+    original = upload(ann)
+    draft = copy_of(bo, original)
+    expect ann.delete(draft).status() == 403 and admin().delete(draft).status() == 403
+    expect ann.delete(original).text_at("code") == "has_copies"
+    expect bo.delete(draft).status() == 204 and bo.delete(draft).status() == 404
+    expect model_of(ann, original) == polder()
+    expect ann.delete(original).status() == 204
+    expect test_db.rows("select id from basin").is_empty()
+  })
+}

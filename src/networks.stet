@@ -1,5 +1,6 @@
 // The routes for whole networks.
 import error
+import format
 import json { Json }
 import sql { Row }
 import server/db { Page, Tx }
@@ -8,8 +9,8 @@ import server/owned
 import server/row
 import server/row_ids { Id }
 import server/verbs { Verbs }
-import ./access { Modeler, Networks }
-import ./model { Model }
+import ./access { Modeler, Network, Networks }
+import ./model { CubicMeters, Level, Model, SquareMeters }
 import ./store
 import ./validate { validate }
 
@@ -19,9 +20,10 @@ pub fn add_routes(edit router: http.Router<Text>) {
   router.read("GET /networks", list_networks)
   router.change("POST /networks", upload)
   router.query("GET /networks/:id/model", download)
+  router.query("GET /networks/:id", summarize)
+  router.change("POST /networks/:id/copies", copy_network)
+  router.change("DELETE /networks/:id", delete_network)
 }
-
-data Network is Json, Row { id: Id<Networks>, name: Text, owner_id: Int, created_at: Moment }
 
 fn list_networks(reader: SignedIn<Text>, paging: owned.Wanted<100>) -> Page<Network> {
   db.page<Network>(access.networks(reader), "id", paging.page())
@@ -35,18 +37,34 @@ fn upload(modeler: Modeler, edit tx: Tx, new: Upload) -> Created<Network> {
     fail error.with_field(error.bad_request("{flaw.reason}"), "model.{flaw.field}")
   }
 
-  Created(add_network(modeler, edit tx, new.name, new.model))
+  Created(add_network(modeler, edit tx, new.name, new.model, original_id: none))
 }
 
-fn add_network(modeler: Modeler, edit tx: Tx, name: Str, model: Model) -> Network {
+data NewCopy is Json { name: Name }
+
+fn copy_network(modeler: Modeler, edit tx: Tx, id: Id<Networks>, new: NewCopy) -> Created<Network> {
+  rows = access.readable(modeler.caller, id)
+  source = error.found(tx.find<Network>(rows.network, id))
+  model = store.load(edit tx, rows)
+  Created(add_network(modeler, edit tx, new.name, model, source.original_id else id.value))
+}
+
+fn add_network(
+  modeler: Modeler,
+  edit tx: Tx,
+  name: Str,
+  model: Model,
+  original_id: Int?,
+) -> Network {
   own = access.own_networks(modeler)
   if row.required(tx.one<Int>("select count(*) from {own}")) >= max_networks_per_modeler {
     fail error.conflict("you have as many networks as you may keep", code: "too_many_networks")
   }
 
   network = row.required(tx.execute_one<Network>("""
-    insert into {own} (name, owner_id, levels)
-    values ({name}, {access.account_id(modeler)}, {model.levels}::numeric[]) returning *
+    insert into {own} (name, owner_id, original_id, levels)
+    values ({name}, {access.account_id(modeler)}, {original_id}, {model.levels}::numeric[])
+    returning *
     """))
   store.insert(edit tx, access.writable(modeler, network.id), model)
   network
@@ -54,4 +72,51 @@ fn add_network(modeler: Modeler, edit tx: Tx, name: Str, model: Model) -> Networ
 
 fn download(reader: SignedIn<Text>, edit tx: Tx, id: Id<Networks>) -> Model {
   store.load(edit tx, access.readable(reader, id))
+}
+
+data LevelTotal is Json, Row { level: Level, volume: CubicMeters }
+data Counts is Json, Row { basins: Int, links: Int, gauges: Int, scenarios: Int }
+
+data Summary is Json {
+  network: format.Flat<Network>,
+  counts: Counts,
+  total_area: SquareMeters,
+  total_storage: List<LevelTotal>,
+}
+
+// The database adds up the saved rows each time, so comparing a copy's totals with its original's
+// is a real check of the merges.
+fn summarize(reader: SignedIn<Text>, edit tx: Tx, id: Id<Networks>) -> Summary {
+  rows = access.readable(reader, id)
+  network = error.found(tx.find<Network>(rows.network, id))
+  counts = tx.one<Counts>("""
+    select
+      (select count(*) from {rows.basins}) as basins,
+      (select count(*) from {rows.links}) as links,
+      (select count(*) from {rows.gauges}) as gauges,
+      (select count(*) from {rows.scenarios}) as scenarios
+    """)
+  total_area = tx.one<SquareMeters>("select coalesce(sum(area), 0) from {rows.basins}")
+  total_storage = tx.all<LevelTotal>("""
+    select (select levels[entry.place] from {rows.network}) as level, sum(entry.volume) as volume
+    from {rows.basins}, unnest(storage) with ordinality as entry (volume, place)
+    group by entry.place order by entry.place
+    """)
+  Summary {
+    network: format.Flat(network),
+    counts: row.required(counts),
+    total_area: row.required(total_area),
+    total_storage,
+  }
+}
+
+// An upload stays for as long as a copy's basins can be traced to it.
+fn delete_network(modeler: Modeler, edit tx: Tx, id: Id<Networks>) {
+  network = access.lock_own(modeler, edit tx, id)
+  copies = access.networks(modeler.caller).where("original_id = {id}")
+  if tx.one<Int>("select id from {copies} limit 1") is not none {
+    fail error.conflict("that network still has copies", code: "has_copies")
+  }
+
+  tx.delete(access.own_networks(modeler), network)
 }
