@@ -95,6 +95,14 @@ pub fn lock_own(modeler: Modeler, edit tx: Tx, id: Id<Networks>) -> Network {
   fail error.forbidden("that network is another modeler's, so make your own copy of it")
 }
 
+// As `lock_own`, for a change to the model. An upload is what reviewers trace back to, so it's
+// fixed.
+pub fn lock_own_copy(modeler: Modeler, edit tx: Tx, id: Id<Networks>) {
+  if lock_own(modeler, edit tx, id).original_id is none {
+    fail error.conflict("an uploaded network can't be changed, so copy it", code: "not_a_copy")
+  }
+}
+
 // ## A network's contents
 
 pub type Basins {}
@@ -140,6 +148,21 @@ Rainfall is tables.OfParent {
   mentions = ["scenario", "basin"]
 }
 
+pub type Merges {}
+
+Merges is tables.OfParent {
+  Parent = Networks
+  name = "merge_attempt"
+  parent_column = "network_id"
+  outlives = ["new_basin", "basins"]
+  may_cross = ["modeler_id"]  // A copy takes over the history that other modelers made.
+}
+
+pub Merges is row_ids.Table {
+  Key = Int
+  fn column() -> row_ids.Column { Merges.whole(Networks.whole()).ids_in("id") }
+}
+
 pub data Readable {
   network: sql.Rows<Networks>,
   basins: sql.Rows<Basins>,
@@ -147,6 +170,7 @@ pub data Readable {
   gauges: sql.Rows<Gauges>,
   scenarios: sql.Rows<Scenarios>,
   rainfall: sql.Rows<Rainfall>,
+  merges: sql.Rows<Merges>,
 }
 
 pub fn readable(_: SignedIn<Text>, id: Id<Networks>) -> Readable {
@@ -158,6 +182,7 @@ pub fn readable(_: SignedIn<Text>, id: Id<Networks>) -> Readable {
     gauges: Gauges.under(network.as_parents()).readable(),
     scenarios: Scenarios.under(network.as_parents()).readable(),
     rainfall: Rainfall.under(network.as_parents()).readable(),
+    merges: Merges.under(network.as_parents()).readable(),
   }
 }
 
@@ -167,10 +192,12 @@ pub data Writable {
   gauges: sql.Writable<Gauges>,
   scenarios: sql.Writable<Scenarios>,
   rainfall: sql.Writable<Rainfall>,
+  merges: sql.Writable<Merges>,
 }
 
 // A write to these fails with 404 unless the network is the modeler's own.
 pub fn writable(modeler: Modeler, id: Id<Networks>) -> Writable {
+  tables.any_owner_references<Merges>()
   own = own_networks(modeler).as_parents()
   Writable {
     basins: Basins.under(own).writable().under_parent(id),
@@ -178,5 +205,6 @@ pub fn writable(modeler: Modeler, id: Id<Networks>) -> Writable {
     gauges: Gauges.under(own).writable().under_parent(id),
     scenarios: Scenarios.under(own).writable().under_parent(id),
     rainfall: Rainfall.under(own).writable().under_parent(id),
+    merges: Merges.under(own).writable().under_parent(id),
   }
 }

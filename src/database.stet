@@ -93,5 +93,21 @@ pub Migrations is db.Schema {
         create index network_by_original on network (original_id)
         """,
     ),
+    db.step(
+      "create_merge_attempt",
+      """
+        create table merge_attempt (
+          id bigserial primary key,
+          network_id bigint not null references network on delete cascade,
+          outcome text not null check (outcome in ('merged', 'refused')),
+          new_basin text collate "C" not null,
+          basins text[] not null,
+          removed_links jsonb not null,
+          obstacles jsonb check ((obstacles is not null) = (outcome = 'refused')),
+          modeler_id bigint not null references account,
+          created_at timestamptz not null default now());
+        create index merge_attempt_by_network on merge_attempt (network_id, id)
+        """,
+    ),
   ]
 }

@@ -3,7 +3,7 @@ import json
 import keys { FakeKeys }
 import sql
 import server/db { Schema }
-import server/scenarios { TestClient, anonymous, as_user }
+import server/scenarios { Reply, TestClient, anonymous, as_user }
 import server/test_db
 import ./model { Model }
 import ./samples { polder, polder_upload }
@@ -127,5 +127,80 @@ test "only its owner deletes a network, and an original outlives its copies" {
     expect model_of(ann, original) == polder()
     expect ann.delete(original).status() == 204
     expect test_db.rows("select id from basin").is_empty()
+  })
+}
+
+fn post_merge(modeler: TestClient, network: Str, basins: [Text], new_basin: Str = "new") -> Reply {
+  body = json.object().put("basins", basins).put("new_basin", new_basin).finish()
+  modeler.post("{network}/merges", body)
+}
+
+test "a merge changes the copy and not its totals, and leaves other networks alone" {
+  with_server(() => {
+    ann = add_account("ann")
+    original = upload(ann)
+    (draft, other) = (copy_of(ann, original), copy_of(ann, original))
+    reply = post_merge(ann, draft, ["north", "south"])
+    expect reply.status() == 201 and reply.text_at("outcome") == "merged"
+    expect reply.json_at("removed_links")
+      == `[{"id":"ditch","kind":"channel","from":"north","to":"south"}]`
+
+    model = model_of(ann, draft)
+    expect model.basins.map(basin => copy basin.id) == ["east", "new", "river", "town"]
+    expect model.links.map(link => "{link.from}>{link.to}")
+      == ["east>town", "new>town", "river>new", "new>river", "new>east"]
+    expect model.gauges.map(gauge => copy gauge.basin) == ["new", "town"]
+    expect model.rainfall.map(rain => copy rain.basin) == ["new", "new", "town"]
+    for total in ["total_area", "total_storage"] {
+      expect ann.get(draft).json_at(total) == ann.get(original).json_at(total)
+    }
+
+    expect model_of(ann, original) == polder() and model_of(ann, other) == polder()
+  })
+}
+
+test "a refused merge says what was in the way, and changes nothing" {
+  with_server(() => {
+    ann = add_account("ann")
+    draft = copy_of(ann, upload(ann))
+    reply = post_merge(ann, draft, ["south", "east", "town"])
+    expect reply.status() == 409 and reply.text_at("code") == "merge_refused"
+    expect reply.text_at("obstacles.protected_barriers.0.id") == "dike"
+    expect post_merge(ann, draft, ["north", "river"]).int_at("obstacles.target_levels.size") == 2
+    expect post_merge(ann, draft, ["north", "east"]).json_at("obstacles.unreachable") == `["east"]`
+    expect model_of(ann, draft) == polder()
+  })
+}
+
+test "only a copy's owner merges its basins, and an upload is never changed" {
+  with_server(() => {
+    ann = add_account("ann")
+    group: List<Text> = ["north", "south"]
+    original = upload(ann)
+    draft = copy_of(ann, original)
+    expect post_merge(ann, original, group).text_at("code") == "not_a_copy"
+    expect post_merge(ann, "/networks/99", group).status() == 404
+    for other in [add_account("bo"), add_account("rex", :reviewer), admin()] {
+      expect post_merge(other, draft, group).status() == 403
+    }
+
+    expect model_of(ann, original) == polder() and model_of(ann, draft) == polder()
+  })
+}
+
+test "a merge names two or more of the copy's basins, and an id that it has never had" {
+  with_server(() => {
+    ann = add_account("ann")
+    draft = copy_of(ann, upload(ann))
+    expect post_merge(ann, draft, []).status() == 400
+    expect post_merge(ann, draft, ["north"]).status() == 400
+    expect post_merge(ann, draft, ["north", "north"]).status() == 400
+    expect post_merge(ann, draft, ["north", "south"], "a/b").status() == 400
+    expect post_merge(ann, draft, ["north", "sea"]).text_at("field") == "basins[1]"
+    expect post_merge(ann, draft, ["north", "south"], "river").text_at("code") == "id_taken"
+    expect post_merge(ann, draft, ["north", "south"], "north").text_at("code") == "id_taken"
+    expect post_merge(ann, draft, ["north", "south"]).status() == 201
+    expect post_merge(ann, draft, ["east", "town"], "north").text_at("code") == "id_taken"
+    expect post_merge(ann, draft, ["east", "south"], "x").text_at("code") == "unknown_basin"
   })
 }

@@ -6,11 +6,13 @@ import ./model { Basin, Code, Level, Link, Model }
 pub data BasinLevel { basin: Code, target_level: Level }
 
 // Every reason is given at once, so that one obstacle doesn't hide another from a reviewer.
-pub data Obstacles is Json {
+pub data Obstacles {
   protected_barriers: List<Link> = [],   // Those that would end up inside the new basin.
   target_levels: List<BasinLevel> = [],  // Each member's, unless they're all the same.
   unreachable: List<Code> = [],          // The members that aren't connected to the first.
 }
+
+pub Obstacles is Json { is_saved = true }
 
 pub fn Obstacles.is_empty(self) -> Bool {
   @protected_barriers.is_empty() and @target_levels.is_empty() and @unreachable.is_empty()

@@ -2,7 +2,7 @@
 import error
 import server/db { Tx }
 import ./access { Readable, Writable }
-import ./model { Basin, Gauge, Level, Link, Model, Rain, Scenario }
+import ./model { Basin, Code, Gauge, Level, Link, Model, Rain, Scenario }
 
 // Fails with 404 if there's no such network.
 pub fn load(edit tx: Tx, rows: Readable) -> Model {
@@ -16,9 +16,34 @@ pub fn load(edit tx: Tx, rows: Readable) -> Model {
   }
 }
 
+// Loads some basins and all that's attached to them, so that a merge's cost doesn't depend on the
+// size of the rest of the network.
+pub fn load_part(edit tx: Tx, rows: Readable, ids: [Code]) -> Model {
+  load(edit tx, Readable {
+    ..rows,
+    basins: rows.basins.where("id = any({ids})"),
+    links: rows.links.where("from_basin = any({ids}) or to_basin = any({ids})"),
+    gauges: rows.gauges.where("basin = any({ids})"),
+    rainfall: rows.rainfall.where("basin = any({ids})"),
+  })
+}
+
+// Saves `part` in place of what `load_part` returns for these basins.
+pub fn replace_part(edit tx: Tx, rows: Writable, ids: [Code], part: Model) {
+  tx.execute("delete from {rows.links} where from_basin = any({ids}) or to_basin = any({ids})")
+  tx.execute("delete from {rows.gauges} where basin = any({ids})")
+  tx.execute("delete from {rows.rainfall} where basin = any({ids})")
+  tx.execute("delete from {rows.basins} where id = any({ids})")
+  insert_part(edit tx, rows, part)
+}
+
 // Fills a new network, whose own row has the levels.
 pub fn insert(edit tx: Tx, rows: Writable, model: Model) {
   _ = tx.insert_all(rows.scenarios, model.scenarios)
+  insert_part(edit tx, rows, model)
+}
+
+fn insert_part(edit tx: Tx, rows: Writable, model: Model) {
   _ = tx.insert_all(rows.basins, model.basins)
   _ = tx.insert_all(rows.links, model.links)
   _ = tx.insert_all(rows.gauges, model.gauges)

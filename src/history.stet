@@ -1,0 +1,60 @@
+// The record of each merge that was made or refused.
+import error
+import format
+import json { Json }
+import sql { Row }
+import server/db { Tx }
+import server/row
+import server/row_ids { Id }
+import ./access { Merges, Readable, Writable }
+import ./model { Code, Link }
+import ./obstacles { Obstacles }
+
+const max_refusals_per_network = 10_000
+
+pub type Outcome = merged | refused
+pub Outcome is Json
+pub Outcome is Row
+
+pub type RemovedLinks = distinct List<Link>
+pub RemovedLinks is Json { is_saved = true }
+
+pub data Attempt is Json, Row {
+  outcome: Outcome,
+  new_basin: Code,
+  basins: List<Code>,
+  removed_links: json.AsText<RemovedLinks>,
+  obstacles: json.AsText<Obstacles>?,
+  modeler_id: Int,
+}
+
+pub data Entry is Json, Row { id: Id<Merges>, attempt: format.Flat<Attempt>, created_at: Moment }
+
+// An attempt is all in the entry's own row.
+pub Entry is row_ids.Searchable { skip attempt }
+
+pub fn record(edit tx: Tx, rows: Writable, attempt: Attempt) -> Entry {
+  // Only refusals need a quota, since each merge uses up a basin.
+  if attempt.outcome == :refused {
+    refusals = tx.one<Int>("select count(*) from {rows.merges} where outcome = 'refused'")
+    if row.required(refusals) >= max_refusals_per_network {
+      fail error.conflict("the merge was refused, and the history is full", code: "history_full")
+    }
+  }
+
+  row.required(tx.execute_one<Entry>("""
+    insert into {rows.merges} (outcome, new_basin, basins, removed_links, obstacles, modeler_id)
+    values (
+      {attempt.outcome}, {attempt.new_basin}, {attempt.basins}::text[], {attempt.removed_links},
+      {attempt.obstacles}, {attempt.modeler_id})
+    returning *
+    """))
+}
+
+// Whether the network has a basin with this id, or had one before a merge.
+pub fn is_id_taken(edit tx: Tx, rows: Readable, id: Code) -> Bool {
+  row.required(tx.one<Bool>("""
+    select exists (select 1 from {rows.basins} where id = {id})
+      or exists (select 1 from {rows.merges} where outcome = 'merged' and {id} = any(basins))
+    """))
+}
