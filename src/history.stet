@@ -51,6 +51,15 @@ pub fn record(edit tx: Tx, rows: Writable, attempt: Attempt) -> Entry {
     """))
 }
 
+pub fn copy_all(edit tx: Tx, from: Readable, to: Writable) {
+  tx.execute("""
+    insert into {to.merges}
+      (outcome, new_basin, basins, removed_links, obstacles, modeler_id, created_at)
+    select outcome, new_basin, basins, removed_links, obstacles, modeler_id, created_at
+    from {from.merges} order by id
+    """)
+}
+
 // Whether the network has a basin with this id, or had one before a merge.
 pub fn is_id_taken(edit tx: Tx, rows: Readable, id: Code) -> Bool {
   row.required(tx.one<Bool>("""

@@ -3,7 +3,7 @@ import json
 import keys { FakeKeys }
 import sql
 import server/db { Schema }
-import server/scenarios { Reply, TestClient, anonymous, as_user }
+import server/scenarios { Reply, TestClient, anonymous, as_user, kill, start }
 import server/test_db
 import ./model { Model }
 import ./samples { polder, polder_upload }
@@ -202,5 +202,45 @@ test "a merge names two or more of the copy's basins, and an id that it has neve
     expect post_merge(ann, draft, ["north", "south"]).status() == 201
     expect post_merge(ann, draft, ["east", "town"], "north").text_at("code") == "id_taken"
     expect post_merge(ann, draft, ["east", "south"], "x").text_at("code") == "unknown_basin"
+  })
+}
+
+test "a reviewer sees which protected barrier prevented a merge, even after a restart" {
+  with_server(() => {
+    (ann, rex) = (add_account("ann"), add_account("rex", :reviewer))
+    draft = copy_of(ann, upload(ann))
+    _ = post_merge(ann, draft, ["north", "south"])
+    _ = post_merge(ann, draft, ["new", "town"], "all")
+    kill()
+    start([])
+
+    refused = rex.get("{draft}/merges?outcome=refused")
+    expect refused.int_at("items.size") == 1 and refused.int_at("items.0.modeler_id") == 2
+    expect refused.json_at("items.0.obstacles.protected_barriers")
+      == `[{"id":"dike","kind":"barrier","from":"new","to":"town","protected":true}]`
+    expect rex.get("{draft}/merges?basin=north").int_at("items.size") == 1
+    expect rex.get("{draft}/merges?basin=new").int_at("items.size") == 2
+    next = rex.get("{draft}/merges?limit=1").text_at("next")
+    expect rex.get("{draft}/merges?after={next}").text_at("items.0.new_basin") == "all"
+    expect rex.get("/networks/99/merges").status() == 404
+  })
+}
+
+test "a copy of a copy keeps its history, and then goes its own way" {
+  with_server(() => {
+    (ann, bo) = (add_account("ann"), add_account("bo"))
+    first = copy_of(ann, upload(ann))
+    _ = post_merge(ann, first, ["south", "town"])
+    _ = post_merge(ann, first, ["north", "south"])
+    second = copy_of(bo, first)
+    expect post_merge(bo, second, ["east", "town"], "north").text_at("code") == "id_taken"
+    expect post_merge(bo, second, ["east", "town"], "village").status() == 201
+    expect ann.get("{first}/merges").int_at("items.size") == 2
+    expect ann.delete(first).status() == 204
+
+    entries = bo.get("{second}/merges")
+    expect [0, 1, 2].map(at => entries.text_at("items.{at}.outcome"))
+      == ["refused", "merged", "merged"]
+    expect [0, 1, 2].map(at => entries.int_at("items.{at}.modeler_id")) == [2, 2, 3]
   })
 }

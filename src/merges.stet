@@ -1,19 +1,41 @@
-// The routes for merging a copy's basins.
+// The routes for merging a copy's basins, and for seeing what was tried.
 import error
 import format
 import json { Json }
-import server/db { Tx }
-import server/http
+import server/db { Page, Tx }
+import server/http { SignedIn }
+import server/owned
 import server/row_ids { Id }
 import server/verbs { Verbs }
-import ./access { Modeler, Networks }
-import ./history { Attempt, Entry, RemovedLinks }
+import ./access { Modeler, Network, Networks }
+import ./history { Attempt, Entry, Outcome, RemovedLinks }
 import ./merge { merge }
 import ./model { Code, Model }
 import ./store
 
 pub fn add_routes(edit router: http.Router<Text>) {
   router.change("POST /networks/:id/merges", merge_basins)
+  router.query("GET /networks/:id/merges", list_merges)
+}
+
+data Filter is http.Query { outcome: Outcome? = none, basin: Code? = none }
+
+fn list_merges(
+  reader: SignedIn<Text>,
+  edit tx: Tx,
+  id: Id<Networks>,
+  filter: Filter,
+  paging: owned.Wanted<100>,
+) -> Page<Entry> {
+  rows = access.readable(reader, id)
+  _ = error.found(tx.find<Network>(rows.network, id))
+  var entries = rows.merges
+  if filter.outcome is some(outcome) { entries = entries.where("outcome = {outcome}") }
+  if filter.basin is some(basin) {
+    entries = entries.where("{basin} = any(basins) or new_basin = {basin}")
+  }
+
+  tx.page<Entry>(entries, "id", paging.page())
 }
 
 type Chosen = List<Code> where it.size >= 2, "must list at least two basins"

@@ -10,6 +10,7 @@ import server/row
 import server/row_ids { Id }
 import server/verbs { Verbs }
 import ./access { Modeler, Network, Networks }
+import ./history
 import ./model { CubicMeters, Level, Model, SquareMeters }
 import ./store
 import ./validate { validate }
@@ -46,7 +47,9 @@ fn copy_network(modeler: Modeler, edit tx: Tx, id: Id<Networks>, new: NewCopy) -
   rows = access.readable(modeler.caller, id)
   source = error.found(tx.find<Network>(rows.network, id))
   model = store.load(edit tx, rows)
-  Created(add_network(modeler, edit tx, new.name, model, source.original_id else id.value))
+  network = add_network(modeler, edit tx, new.name, model, source.original_id else id.value)
+  history.copy_all(edit tx, rows, access.writable(modeler, network.id))
+  Created(network)
 }
 
 fn add_network(
