@@ -88,6 +88,8 @@ pub data Network is Json, Row {
   created_at: Moment,
 }
 
+pub fn Network.upload_id(self) -> Int { @original_id else @id.value }
+
 // Locks a network that the modeler is about to change, so that changes to it take turns.
 pub fn lock_own(modeler: Modeler, edit tx: Tx, id: Id<Networks>) -> Network {
   if tx.find_for_update<Network>(own_networks(modeler), id) is some(network) { return network }

@@ -7,6 +7,7 @@ import server/db { Tx }
 import server/row
 import server/row_ids { Id }
 import ./access { Merges, Readable, Writable }
+import ./lineage { Lineage, Step }
 import ./model { Code, Link }
 import ./obstacles { Obstacles }
 
@@ -58,6 +59,10 @@ pub fn copy_all(edit tx: Tx, from: Readable, to: Writable) {
     select outcome, new_basin, basins, removed_links, obstacles, modeler_id, created_at
     from {from.merges} order by id
     """)
+}
+
+pub fn lineage(edit tx: Tx, rows: Readable) -> Lineage {
+  Lineage(tx.all<Step>("select new_basin, basins from {rows.merges} where outcome = 'merged'"))
 }
 
 // Whether the network has a basin with this id, or had one before a merge.

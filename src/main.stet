@@ -13,11 +13,13 @@ import ./accounts
 import ./database
 import ./merges
 import ./networks
+import ./traces
 
 fn add_routes(edit router: http.Router<Text>) {
   accounts.add_routes(edit router)
   networks.add_routes(edit router)
   merges.add_routes(edit router)
+  traces.add_routes(edit router)
   router.health("/healthz", () => true)
 }
 

@@ -244,3 +244,27 @@ test "a copy of a copy keeps its history, and then goes its own way" {
     expect [0, 1, 2].map(at => entries.int_at("items.{at}.modeler_id")) == [2, 2, 3]
   })
 }
+
+test "a reviewer traces a new basin to its originals, through merges and copies" {
+  with_server(() => {
+    (ann, rex) = (add_account("ann"), add_account("rex", :reviewer))
+    original = upload(ann)
+    first = copy_of(ann, original)
+    _ = post_merge(ann, first, ["south", "town"], "west")  // It's refused, so it leaves no trace.
+    _ = post_merge(ann, first, ["north", "south"], "west")
+    second = copy_of(ann, first)
+    _ = post_merge(ann, second, ["west", "east"], "fields")
+
+    expect rex.get("{second}/trace").json_at("basins.0")
+      == `{"id":"fields","originals":["east","north","south"]}`
+    expect rex.get("{second}/trace").json_at("basins.1") == `{"id":"river","originals":["river"]}`
+
+    fields = rex.get("{second}/trace/fields")
+    expect fields.json_at("basin.area") == "60000.75"
+    expect fields.json_at("originals") == json.encode([0, 1, 3].map(at => copy polder().basins[at]))
+    expect fields.int_at("merges.size") == 2 and fields.text_at("merges.0.new_basin") == "west"
+    expect rex.get("{original}/trace/north").text_at("originals.0.id") == "north"
+    expect rex.get("{second}/trace/west").status() == 404
+    expect rex.get("/networks/99/trace").status() == 404
+  })
+}

@@ -47,7 +47,7 @@ fn copy_network(modeler: Modeler, edit tx: Tx, id: Id<Networks>, new: NewCopy) -
   rows = access.readable(modeler.caller, id)
   source = error.found(tx.find<Network>(rows.network, id))
   model = store.load(edit tx, rows)
-  network = add_network(modeler, edit tx, new.name, model, source.original_id else id.value)
+  network = add_network(modeler, edit tx, new.name, model, source.upload_id())
   history.copy_all(edit tx, rows, access.writable(modeler, network.id))
   Created(network)
 }
