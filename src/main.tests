@@ -2,6 +2,8 @@
 import json
 import keys { FakeKeys }
 import sql
+import tasks
+import server/access_test { Customer }
 import server/db { Schema }
 import server/scenarios { Reply, TestClient, anonymous, as_user, kill, start }
 import server/test_db
@@ -86,8 +88,12 @@ test "a modeler can't keep more networks than the quota" {
   })
 }
 
+fn post_copy(modeler: TestClient, network: Str) -> Reply {
+  modeler.post("{network}/copies", `{"name":"Coarse"}`)
+}
+
 fn copy_of(modeler: TestClient, network: Str) -> Text {
-  "/networks/{modeler.post("{network}/copies", `{"name":"Coarse"}`).int_at("id")}"
+  "/networks/{post_copy(modeler, network).int_at("id")}"
 }
 
 test "a summary has the counts and the totals" {
@@ -267,4 +273,80 @@ test "a reviewer traces a new basin to its originals, through merges and copies"
     expect rex.get("{second}/trace/west").status() == 404
     expect rex.get("/networks/99/trace").status() == 404
   })
+}
+
+test "when merges of one copy race, each basin goes into only one of them" {
+  with_server(() => {
+    ann = add_account("ann")
+    original = upload(ann)
+    draft = copy_of(ann, original)
+    groups: List<List<Text>> = [["north", "south"], ["east", "town"], ["town", "east"]]
+    statuses = simulate(only: [], () => tasks.map_index(3, at => {
+      post_merge(ann, draft, groups[at], "new{at}").status()
+    }))
+
+    expect statuses.sorted() == [201, 201, 409] and statuses[0] == 201
+
+    // Both merges moved an end of the dike.
+    dike = model_of(ann, draft).links[0]
+    expect dike.from == "new0" and dike.to == if statuses[1] == 201 { "new1" } else { "new2" }
+    expect ann.get(draft).json_at("total_storage") == ann.get(original).json_at("total_storage")
+  })
+}
+
+test "a copy that races with a merge has all of it or none" {
+  with_server(() => {
+    (ann, bo) = (add_account("ann"), add_account("bo"))
+    draft = copy_of(ann, upload(ann))
+    replies = simulate(only: [], () => tasks.map_index(2, at => {
+      if at == 0 { post_merge(ann, draft, ["north", "south"]) } else { post_copy(bo, draft) }
+    }))
+
+    second = "/networks/{replies[1].int_at("id")}"
+    has_merge = bo.get("{second}/merges").int_at("items.size") == 1
+    expect model_of(bo, second) == if has_merge { model_of(ann, draft) } else { polder() }
+  })
+}
+
+test "an original isn't deleted while it's being copied" {
+  with_server(() => {
+    (ann, bo) = (add_account("ann"), add_account("bo"))
+    original = upload(ann)
+    statuses = simulate(only: [], () => tasks.map_index(2, at => {
+      if at == 0 { ann.delete(original).status() } else { post_copy(bo, original).status() }
+    }))
+
+    expect statuses == [204, 404] or statuses == [409, 201]
+  })
+}
+
+test "whatever fails, a retry gets the first answer and is recorded once" {
+  set_time_limit(120s)
+  with_server(() => {
+    ann = add_account("ann")
+    original = upload(ann)
+    draft = copy_of(ann, original)
+    retrying = ann.with_header("idempotency-key", "k")
+    (neighbor, status, basins_left) = each(("north", 201, 4), ("town", 409, 5))
+    _ = simulate(() => post_merge(retrying, draft, ["south", neighbor]))
+
+    reply = post_merge(retrying, draft, ["south", neighbor])
+    expect reply.status() == status and reply.text_at("new_basin") == "new"
+    expect ann.get("{draft}/merges").int_at("items.size") == 1
+    expect ann.get(draft).int_at("counts.basins") == basins_left
+    expect ann.get(draft).json_at("total_storage") == ann.get(original).json_at("total_storage")
+  })
+}
+
+fn set_up_modeler(name: Str) -> Customer {
+  (modeler, reviewer) = (add_account(name), add_account("{name}'s reviewer", :reviewer))
+  draft = copy_of(modeler, upload(modeler))
+  _ = post_merge(modeler, draft, ["north", "south"])
+  Customer { people: [modeler, reviewer], refused: [(reviewer, "POST PUT PATCH DELETE /*")] }
+}
+
+// This finds the routes by itself, so it covers those that are added later.
+test "no route lets a stranger in, or lets a reviewer write" {
+  set_time_limit(5m)
+  access_test.run(with_server, set_up_modeler, [:shared("/*")])
 }
