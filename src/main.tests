@@ -7,7 +7,8 @@ import server/access_test { Customer }
 import server/db { Schema }
 import server/scenarios { Reply, TestClient, anonymous, as_user, kill, start }
 import server/test_db
-import ./model { Model }
+import ./model { Basin, Code, Model }
+import ./plain { LinkPlans, Plain, Spot }
 import ./samples { polder, polder_upload }
 
 with scenarios
@@ -349,4 +350,46 @@ fn set_up_modeler(name: Str) -> Customer {
 test "no route lets a stranger in, or lets a reviewer write" {
   set_time_limit(5m)
   access_test.run(with_server, set_up_modeler, [:shared("/*")])
+}
+
+// A merge chooses the basins that some originals are now in. `join` picks two that were neighbors.
+type Action = join(Spot) | merge_three(Spot, Spot, Spot) | switch_to_copy
+type Actions = List<Action> where it.size <= 10
+
+test "the server agrees with a plain model" (links: LinkPlans, odd_one: Spot?, actions: Actions) {
+  set_time_limit(120s)
+  with_server(() => {
+    (ann, uploaded) = (add_account("ann"), plain.small_model(links, odd_one))
+    original = upload(ann, json.object().put("name", "Small").put("model", uploaded).finish())
+    var draft = copy_of(ann, original), expected = Plain(uploaded)
+    for at, action in actions {
+      spots: List<Int> = match action {
+        :join(spot) => [spot, (spot + 1) % 6]
+        :merge_three(a, b, c) => [a, b, c]
+        :switch_to_copy => {
+          draft = copy_of(ann, draft)
+          continue
+        }
+      }
+
+      group = Set.of(spots.map(spot => copy expected.homes["b{spot}"])).keys()
+      if group.size < 2 { continue }
+      barriers = json.encode(expected.barriers_between(group))
+      reply = post_merge(ann, draft, group, "m{at}")
+      if expected.merge(group, "m{at}") {
+        expect reply.status() == 201
+      } else {
+        expect reply.status() == 409 and reply.json_at("obstacles.protected_barriers") == barriers
+      }
+
+      expect model_of(ann, draft) == expected.model()
+    }
+
+    for basin in expected.model().basins {
+      expect ann.get("{draft}/trace/{basin.id}").json_at("originals")
+        == json.encode(expected.originals(basin.id))
+    }
+
+    expect model_of(ann, original) == uploaded
+  })
 }
