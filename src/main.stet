@@ -15,11 +15,17 @@ import ./merges
 import ./networks
 import ./traces
 
+// An upload's size is all that limits a model, and any of these routes may handle the whole of one.
+const whole_models = http.Options { max_body: 16 << 20, memory: 1 << 30, cpu: 10s, time_limit: 5m }
+
 fn add_routes(edit router: http.Router<Text>) {
   accounts.add_routes(edit router)
-  networks.add_routes(edit router)
-  merges.add_routes(edit router)
-  traces.add_routes(edit router)
+  router.with(whole_models, group => {
+    networks.add_routes(edit group)
+    merges.add_routes(edit group)
+    traces.add_routes(edit group)
+  })
+
   router.health("/healthz", () => true)
 }
 

@@ -77,7 +77,7 @@ fn download(reader: SignedIn<Text>, edit tx: Tx, id: Id<Networks>) -> Model {
   store.load(edit tx, access.readable(reader, id))
 }
 
-data LevelTotal is Json, Row { level: Level, volume: CubicMeters }
+data LevelTotal is Json { level: Level, volume: CubicMeters }
 data Counts is Json, Row { basins: Int, links: Int, gauges: Int, scenarios: Int }
 
 data Summary is Json {
@@ -100,8 +100,9 @@ fn summarize(reader: SignedIn<Text>, edit tx: Tx, id: Id<Networks>) -> Summary {
       (select count(*) from {rows.scenarios}) as scenarios
     """)
   total_area = tx.one<SquareMeters>("select coalesce(sum(area), 0) from {rows.basins}")
-  total_storage = tx.all<LevelTotal>("""
-    select (select levels[entry.place] from {rows.network}) as level, sum(entry.volume) as volume
+  levels = row.required(tx.one<List<Level>>("select levels from {rows.network}"))
+  volumes = tx.all<CubicMeters>("""
+    select sum(entry.volume)
     from {rows.basins}, unnest(storage) with ordinality as entry (volume, place)
     group by entry.place order by entry.place
     """)
@@ -109,7 +110,10 @@ fn summarize(reader: SignedIn<Text>, edit tx: Tx, id: Id<Networks>) -> Summary {
     network: format.Flat(network),
     counts: row.required(counts),
     total_area: row.required(total_area),
-    total_storage,
+    total_storage: List.filled_by(levels.size, at => LevelTotal {
+      level: levels[at],
+      volume: volumes[at],
+    }),
   }
 }
 

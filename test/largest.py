@@ -1,0 +1,10 @@
+#!/usr/bin/env python3
+"""Takes a regional model of nearly the largest size through every route."""
+import os
+import sys
+
+sys.path.insert(0, os.path.join(os.path.dirname(os.path.realpath(__file__)), "lib"))
+import service
+
+with service.running():
+    service.merge_all_but_last(service.row_of_basins(count=12_000, levels=100, steps=48))

@@ -1,0 +1,104 @@
+"""Starts the built program, and takes a model through every route."""
+import contextlib
+import json
+import os
+import subprocess
+import time
+import urllib.error
+import urllib.request
+from decimal import Decimal
+
+URL = os.environ["URL"]
+TOKEN = "the-admin-token-for-scripts"
+MAX_BODY = 16 << 20
+
+
+def encode(body):
+    return json.dumps(body, separators=(",", ":")).encode()
+
+
+def send(method, path, body=None):
+    """Returns the status and the JSON reply, whose numbers are exact."""
+    headers = {"Authorization": f"Bearer {TOKEN}", "Content-Type": "application/json"}
+    data = None if body is None else encode(body)
+    started = time.monotonic()
+    try:
+        reply = urllib.request.urlopen(urllib.request.Request(URL + path, data, headers, method=method))
+    except urllib.error.HTTPError as refusal:
+        reply = refusal
+    text = reply.read()
+    print(f"{time.monotonic() - started:6.2f} s  {reply.status} {method} {path}", flush=True)
+    return reply.status, json.loads(text, parse_float=Decimal) if text.startswith(b"{") else text
+
+
+def call(status, method, path, body=None):
+    actual, reply = send(method, path, body)
+    assert actual == status, (actual, str(reply)[:500])
+    return reply
+
+
+@contextlib.contextmanager
+def running():
+    server = subprocess.Popen([os.environ["PROGRAM"]], env={**os.environ, "ADMIN_TOKEN": TOKEN})
+    try:
+        for _ in range(600):
+            with contextlib.suppress(OSError):
+                urllib.request.urlopen(URL + "/healthz")
+                break
+            time.sleep(0.1)
+        yield
+    finally:
+        server.terminate()
+        server.wait()
+
+
+def merge_all_but_last(model):
+    """The model's basins have to be connected, and its last has to be behind a protected barrier."""
+    upload = {"name": "Large", "model": model}
+    size = len(encode(upload))
+    assert 0.9 * MAX_BODY < size <= MAX_BODY, size
+    ids = [basin["id"] for basin in model["basins"]]
+    original = f"/networks/{call(201, 'POST', '/networks', upload)['id']}"
+    draft = f"/networks/{call(201, 'POST', original + '/copies', {'name': 'Coarse'})['id']}"
+    assert len(call(200, "GET", draft + "/model")["basins"]) == len(ids)
+    assert len(call(200, "GET", draft + "/trace")["basins"]) == len(ids)
+
+    refusal = call(409, "POST", draft + "/merges", {"basins": ids, "new_basin": "all"})
+    assert [link["id"] for link in refusal["obstacles"]["protected_barriers"]] == ["dike"]
+
+    # Small merges come first, so that the large one meets any plans that Postgres has kept for them.
+    small_merges = min(60, len(ids) - 3)
+    grown = ids[0]
+    for n in range(1, small_merges + 1):
+        call(201, "POST", draft + "/merges", {"basins": [grown, ids[n]], "new_basin": f"m{n}"})
+        grown = f"m{n}"
+    call(201, "POST", draft + "/merges", {"basins": [grown] + ids[small_merges + 1 : -1], "new_basin": "all"})
+
+    before, after = call(200, "GET", original), call(200, "GET", draft)
+    assert after["counts"]["basins"] == 2 and after["counts"]["links"] == 1
+    assert after["total_area"] == before["total_area"]
+    assert after["total_storage"] == before["total_storage"]
+    assert len(call(200, "GET", draft + "/trace/all")["originals"]) == len(ids) - 1
+    assert len(call(200, "GET", draft + "/merges")["items"]) == small_merges + 2
+    call(204, "DELETE", draft)
+    call(204, "DELETE", original)
+
+
+def row_of_basins(count, levels, steps):
+    """Channels join the basins in a row, apart from the last, which is behind a dike."""
+    ids = [f"b{n}" for n in range(count)]
+    links = [{"id": f"c{n}", "kind": "channel", "from": ids[n], "to": ids[n + 1]} for n in range(count - 2)]
+    links.append({"id": "dike", "kind": "barrier", "from": ids[-2], "to": ids[-1], "protected": True})
+    storage = [round(n * 1000.001, 3) for n in range(levels)]
+    model = {
+        "levels": [n / 100 for n in range(levels)],
+        "basins": [{"id": id, "area": 2500.01, "target_level": 0, "storage": storage} for id in ids],
+        "links": links,
+    }
+    if steps:
+        model["gauges"] = [{"id": id, "basin": id} for id in ids]
+        model["scenarios"] = [{"id": "storm", "step_minutes": 5, "steps": steps}]
+        model["rainfall"] = [
+            {"scenario": "storm", "basin": id, "area": 2500.01, "depths": [1] * steps} for id in ids
+        ]
+    return model
