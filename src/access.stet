@@ -8,6 +8,7 @@ import sql { Row }
 import server/auth
 import server/db { Tx }
 import server/http { SignedIn, Staff }
+import server/row
 import server/row_ids { Id }
 import server/tables
 import server/verbs
@@ -90,6 +91,14 @@ pub data Network is Json, Row {
 
 pub fn Network.upload_id(self) -> Int { @original_id else @id.value }
 
+// ## Locks
+// Changes run at read committed, so only these keep what a handler has read true until it commits.
+
+// Holds a network still while it's copied. Others may copy it at the same time.
+pub fn lock_to_copy(_: Modeler, edit tx: Tx, id: Id<Networks>) -> Network {
+  error.found(tx.one<Network>("select * from {Networks.rows()} where id = {id} for share"))
+}
+
 // Locks a network that the modeler is about to change, so that changes to it take turns.
 pub fn lock_own(modeler: Modeler, edit tx: Tx, id: Id<Networks>) -> Network {
   if tx.find_for_update<Network>(own_networks(modeler), id) is some(network) { return network }
@@ -103,6 +112,13 @@ pub fn lock_own_copy(modeler: Modeler, edit tx: Tx, id: Id<Networks>) {
   if lock_own(modeler, edit tx, id).original_id is none {
     fail error.conflict("an uploaded network can't be changed, so copy it", code: "not_a_copy")
   }
+}
+
+// Counts the modeler's networks, and has their other requests wait to do so until this one ends.
+pub fn lock_and_count_own(modeler: Modeler, edit tx: Tx) -> Int {
+  // A stronger lock would wait for each change that has added a row that refers to the account.
+  _ = tx.one<Int>("select id from {Accounts.writable(modeler.caller.owner())} for no key update")
+  row.required(tx.one<Int>("select count(*) from {own_networks(modeler)}"))
 }
 
 // ## A network's contents

@@ -81,9 +81,13 @@ const admins_networks: Sql = """
   insert into network (name, owner_id, levels) select 'old', 1, array[0] from generate_series(1, 999)
   """
 
-test "a modeler can't keep more networks than the quota" {
+test "a modeler can't keep more networks than the quota, even by uploading two at once" {
   test_db.run(main, database.Migrations.steps, inserts: [admins_networks], () => {
-    expect admin().post("/networks", polder_upload).status() == 201
+    statuses = simulate(only: [], () => tasks.map_index(2, _ => {
+      admin().post("/networks", polder_upload).status()
+    }))
+
+    expect statuses.sorted() == [201, 409]
     expect admin().post("/networks", polder_upload).text_at("code") == "too_many_networks"
     expect add_account("bo").post("/networks", polder_upload).status() == 201
   })

@@ -44,8 +44,8 @@ fn upload(modeler: Modeler, edit tx: Tx, new: Upload) -> Created<Network> {
 data NewCopy is Json { name: Name }
 
 fn copy_network(modeler: Modeler, edit tx: Tx, id: Id<Networks>, new: NewCopy) -> Created<Network> {
+  source = access.lock_to_copy(modeler, edit tx, id)
   rows = access.readable(modeler.caller, id)
-  source = error.found(tx.find<Network>(rows.network, id))
   model = store.load(edit tx, rows)
   network = add_network(modeler, edit tx, new.name, model, source.upload_id())
   history.copy_all(edit tx, rows, access.writable(modeler, network.id))
@@ -60,16 +60,18 @@ fn add_network(
   original_id: Int?,
 ) -> Network {
   own = access.own_networks(modeler)
-  if row.required(tx.one<Int>("select count(*) from {own}")) >= max_networks_per_modeler {
-    fail error.conflict("you have as many networks as you may keep", code: "too_many_networks")
-  }
-
   network = row.required(tx.execute_one<Network>("""
     insert into {own} (name, owner_id, original_id, levels)
     values ({name}, {access.account_id(modeler)}, {original_id}, {model.levels}::numeric[])
     returning *
     """))
   store.insert(edit tx, access.writable(modeler, network.id), model)
+
+  // This comes last, so that its lock isn't held while a large model is saved.
+  if access.lock_and_count_own(modeler, edit tx) > max_networks_per_modeler {
+    fail error.conflict("you have as many networks as you may keep", code: "too_many_networks")
+  }
+
   network
 }
 
