@@ -11,9 +11,17 @@ import server/http
 import ./access { Role }
 import ./accounts
 import ./database
+import ./merge
 import ./merges
 import ./networks
+import ./store
 import ./traces
+
+// Saved basins are only replaced after the lock that checks the owner, and by what `merge`
+// returned.
+claim before store.replace_part(_, _, _, saved) inside merges.merge_basins {
+  access.lock_own_copy returned _ and any merge.merge(_, _, _) returned merged { merged == saved }
+}
 
 // An upload's size is all that limits a model, and any of these routes may handle the whole of one.
 const whole_models = http.Options { max_body: 16 << 20, memory: 1 << 30, cpu: 10s, time_limit: 5m }

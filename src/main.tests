@@ -237,6 +237,24 @@ test "a reviewer sees which protected barrier prevented a merge, even after a re
   })
 }
 
+test "when a copy's history has no room for refusals, merges are still made" {
+  with_server(() => {
+    ann = add_account("ann")
+    draft = copy_of(ann, upload(ann))
+    with db.Pool = db.new_pool(), db.Db = test_db.of_scene() {
+      _ = db.execute("""
+        insert into merge_attempt
+          (network_id, outcome, new_basin, basins, removed_links, obstacles, modeler_id)
+        select 2, 'refused', 'x', array['a', 'b'], '[]', '\{}', 2 from generate_series(1, 9999)
+        """)
+    }
+
+    expect post_merge(ann, draft, ["south", "town"]).text_at("code") == "merge_refused"
+    expect post_merge(ann, draft, ["south", "town"]).text_at("code") == "history_full"
+    expect post_merge(ann, draft, ["south", "north"]).status() == 201
+  })
+}
+
 test "a copy of a copy keeps its history, and then goes its own way" {
   with_server(() => {
     (ann, bo) = (add_account("ann"), add_account("bo"))
