@@ -26,3 +26,25 @@
 5. No gauge and no rain is lost, or left on a basin that's gone.
 6. Every original basin can be traced to exactly one basin of a copy.
 7. An uploaded network never changes, and only a copy's owner changes that copy.
+
+## Other rules
+
+- An id in a model has 1 to 64 ASCII letters, digits, dots, dashes and underscores, and doesn't
+  start with a dot. Case matters. It's unique within its list.
+- A merge takes two or more basins. The new basin's id can't be one that the network has, or had
+  before a merge, so that the history is never ambiguous.
+- A merge that names an unknown basin or a used id isn't kept in the history.
+- A merge can't be undone. To keep a stage, copy the copy, which takes its history along.
+- A refusal shows a barrier with the basins that it joined at that time.
+- A link joins two different basins, so outside water has to be modeled as a basin. Links that end
+  up between the same two basins stay separate.
+- Only a barrier can be protected, and each barrier has to say whether it is.
+- Storage can't fall as the level rises. A scenario's rain can't cover more land than a basin has.
+- A model has at most 10^12 m² of land, and 10^12 m³ of storage at any level. A level is within
+  10,000 m of zero, a capacity is at most 10^6 m³/s, a step's rain is at most 100,000 mm, and a
+  scenario has at most 10^6 steps of at most 10^6 minutes.
+- A downloaded model's lists are sorted by id, and its rainfall by scenario and basin.
+- An upload can't be deleted while it has copies. Deleting a copy deletes its history. Not even an
+  admin may change or delete someone else's network.
+- A modeler may keep 1,000 networks. A copy's history keeps 10,000 refusals, and after that a refused
+  merge gets 409 `history_full`, without its obstacles.

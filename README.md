@@ -1,3 +1,97 @@
 # Drainage model simplifier
 
-An HTTP service on Postgres that makes a drainage model coarser, by merging neighboring basins.
+An HTTP service on Postgres that makes a drainage model coarser. A modeler uploads a network of
+basins, copies it, and merges neighboring basins of the copy. The service adds up their land and
+storage, removes the links between them, and reattaches the other links, the gauges and the rain.
+Reviewers can trace each new basin to its originals, and see what prevented a merge.
+
+## Running it
+
+Postgres 14 or later has to be installed. This serves it on a development database:
+
+    export ADMIN_TOKEN=$(openssl rand -hex 16)
+    stet run
+
+`stet release` builds it for the database that `DATABASE_URL` names. `HOST` and `PORT` say where it
+listens, and `HOSTS` lists the names that it answers to.
+
+In a shell with the same `ADMIN_TOKEN`, upload [the sample](examples/polder.json) and copy it:
+
+    api() { path=$1; shift; curl -s -H "Authorization: Bearer $ADMIN_TOKEN" "127.0.0.1:8080$path" "$@"; echo; }
+    api /networks --json @examples/polder.json
+    api /networks/1/copies --json '{"name": "Coarse"}'
+
+The first merge is made, and the second is refused because of the dike:
+
+    api /networks/2/merges --json '{"basins": ["north", "south"], "new_basin": "fields"}'
+    api /networks/2/merges --json '{"basins": ["fields", "town"], "new_basin": "all"}'
+    api /networks/2/model
+
+Then review it, and give a colleague an account:
+
+    api /networks/2/trace/fields
+    api '/networks/2/merges?outcome=refused'
+    api /accounts --json '{"name": "Rex", "role": "reviewer"}'
+    api /accounts/2/token -X POST
+
+## Routes
+
+A `reviewer` may read, a `modeler` may also write, and an `admin` may also manage accounts.
+
+| Route | What it does |
+|-|-|
+| `POST /networks` | Uploads `{name, model}`, of up to 16 MiB |
+| `GET /networks` | Lists the networks. A copy's `original_id` names its upload |
+| `GET /networks/:id` | Gives its counts, its total area, and its total storage at each level |
+| `GET /networks/:id/model` | Gives its model, in the form that's uploaded |
+| `POST /networks/:id/copies` | Makes a copy of your own, from `{name}` |
+| `DELETE /networks/:id` | Deletes a network of your own |
+| `POST /networks/:id/merges` | Merges `{basins, new_basin}` in a copy of your own |
+| `GET /networks/:id/merges` | Lists what was tried, oldest first. Filter by `outcome` (`merged` or `refused`) and `basin` |
+| `GET /networks/:id/trace` | Lists each basin with the ids of its originals |
+| `GET /networks/:id/trace/:basin` | Gives one basin, its originals in full, and the merges that made it |
+| `POST /accounts` | Adds `{name, role}` |
+| `POST /accounts/:id/token` | Gives the account a new bearer token, which ends its last |
+| `GET /healthz` | Says whether the server is up |
+
+A list takes `limit` (up to 100), and `after`, which is the last page's `next`. A write other than a
+new token can be retried safely under an `Idempotency-Key` header. An error has an `error`, and may
+have a `code` and a `field`.
+
+A merge gets 201 with its `removed_links`, or 409 `merge_refused` with all of its `obstacles`:
+`protected_barriers`, the `target_levels` if they differ, and the basins that are `unreachable` from
+the first one listed. Either way it's kept in the copy's history.
+
+## The model
+
+| List | Each item |
+|-|-|
+| `levels` | A water level in meters, such as above NAP. They rise |
+| `basins` | `id`, `area` in m², `target_level`, and `storage`, which has the m³ held at each level |
+| `links` | `id`, `from`, `to` and a `kind`: a `channel`, a `pump` with a `capacity` in m³/s, or a `barrier` with `protected` |
+| `gauges` | `id` and `basin` |
+| `scenarios` | `id`, `step_minutes` and the number of `steps` |
+| `rainfall` | `scenario`, `basin`, the `area` that it falls on, and `depths`, which has the mm of each step |
+
+Numbers are exact, with up to 2 decimals for an area, 6 for a capacity and 3 for the rest. One with
+more is refused, and never rounded. [NOTES.md](NOTES.md) has the other rules.
+
+## What's proved, and what's tested
+
+These are proved of the function that works out a merge, for every model and choice of basins:
+
+- The total area, and the total storage at each listed level, stay exactly the same.
+- It merges if, and only if, the basins are connected, share a target level, and have no protected
+  barrier between them. A refusal lists exactly the protected barriers between them.
+- The new basin has that target level, and the other basins don't change.
+- Just the links with both ends in the group are removed, and never a protected barrier. Every other
+  link keeps its direction and capacity, and an end that was in the group is now on the new basin.
+- Every gauge and every rain series is kept, unchanged apart from following its basin.
+
+It's also proved that the code which replaces saved basins is only given that function's result.
+
+The rest is only tested: checking an upload, loading and saving the right rows, the history, tracing
+to originals, the other details of a refusal, who may do what, and that an upload never changes. The
+tests compare the server with a plain model of the rules, race its requests, crash it during a
+merge, and run models of the largest size. At run time, the database refuses a link, a gauge or rain
+whose basin is missing.
