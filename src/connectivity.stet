@@ -32,12 +32,6 @@ pub fn unreachable(group: Set<Code>, links: [Link]) -> List<Code> {
     every member in group { reached.has(member) }
   }
 
-  prove every side: Set<Code> {
-    if is_uncrossed(side, group, links) {
-      every id in reached { side.has(id) == side.has(first) }
-    }
-  }
-
   missed
 }
 
