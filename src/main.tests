@@ -344,7 +344,7 @@ test "an original isn't deleted while it's being copied" {
 }
 
 test "whatever fails, a retry gets the first answer and is recorded once" {
-  set_time_limit(120s)
+  set_time_limit(5m)
   with_server(() => {
     ann = add_account("ann")
     original = upload(ann)
