@@ -8,8 +8,9 @@ import server/db { Schema }
 import server/scenarios { Reply, TestClient, anonymous, as_user, kill, start }
 import server/test_db
 import ./model { Basin, Code, Model }
-import ./plain { LinkPlans, Plain, Spot }
+import ./plain { LinkPlans, Plain, Report, Spot }
 import ./samples { polder, polder_upload }
+import ./validate { validate }
 
 with scenarios
 
@@ -383,7 +384,7 @@ test "the server agrees with a plain model" (links: LinkPlans, odd_one: Spot?, a
   with_server(() => {
     (ann, uploaded) = (add_account("ann"), plain.small_model(links, odd_one))
     original = upload(ann, json.object().put("name", "Small").put("model", uploaded).finish())
-    var draft = copy_of(ann, original), expected = Plain(uploaded)
+    var draft = copy_of(ann, original), expected = Plain(uploaded), reports = List<Report>()
     for at, action in actions {
       spots: List<Int> = match action {
         :join(spot) => [spot, (spot + 1) % 6]
@@ -396,20 +397,24 @@ test "the server agrees with a plain model" (links: LinkPlans, odd_one: Spot?, a
 
       group = Set.of(spots.map(spot => copy expected.homes["b{spot}"])).keys()
       if group.size < 2 { continue }
-      barriers = json.encode(expected.barriers_between(group))
-      reply = post_merge(ann, draft, group, "m{at}")
-      if expected.merge(group, "m{at}") {
-        expect reply.status() == 201
-      } else {
-        expect reply.status() == 409 and reply.json_at("obstacles.protected_barriers") == barriers
-      }
-
+      (reply, report) = (post_merge(ann, draft, group, "m{at}"), expected.merge(group, "m{at}"))
+      expect reply.status() == if report.outcome == "merged" { 201 } else { 409 }
+      expect json.decode<Report>(reply.body) == report
       expect model_of(ann, draft) == expected.model()
+      reports.push(report)
     }
 
-    for basin in expected.model().basins {
-      expect ann.get("{draft}/trace/{basin.id}").json_at("originals")
-        == json.encode(expected.originals(basin.id))
+    expect json.decode<List<Report>>(ann.get("{draft}/merges").json_at("items")) == reports
+    expect validate(model_of(ann, draft)) succeeds  // So a download can be uploaded again.
+
+    trace = ann.get("{draft}/trace")
+    expect trace.int_at("basins.size") == expected.model().basins.size
+    for at, basin in expected.model().basins {
+      originals = expected.originals(basin.id)
+      expect trace.text_at("basins.{at}.id") == basin.id
+      expect trace.json_at("basins.{at}.originals")
+        == json.encode(originals.map(part => copy part.id))
+      expect ann.get("{draft}/trace/{basin.id}").json_at("originals") == json.encode(originals)
     }
 
     expect model_of(ann, original) == uploaded

@@ -1,10 +1,12 @@
 // A slow and obvious version of the service's rules, written from the spec. It only remembers which
 // basin each original is now in, and works everything else out from the upload. It must never call
 // the code that it checks.
+import json { Json }
 import ./model {
   Basin, Code, CubicMeters, CubicMetersPerSecond, Gauge, Link, LinkKind, Millimeters, Model, Rain,
   Scenario, SquareMeters,
 }
+import ./obstacles { BasinLevel, Obstacles }
 
 pub type Spot = Int where 0 <= it < 6
 pub data LinkPlan { from: Spot, to: Spot, kind: LinkKind, is_protected: Bool }
@@ -57,32 +59,51 @@ fn Plain.links(self) -> List<Link> {
     .filter(link => link.from != link.to)
 }
 
-pub fn Plain.barriers_between(self, group: [Code]) -> List<Link> {
-  @links().filter(link => link.protected == true and group.has(link.from) and group.has(link.to))
+fn Plain.links_inside(self, group: [Code]) -> List<Link> {
+  @links().filter(link => group.has(link.from) and group.has(link.to))
 }
 
-// Returns whether the merge is allowed.
-pub fn Plain.merge(edit self, group: [Code], into: Code) -> Bool {
+fn Plain.obstacles(self, group: [Code]) -> Obstacles {
   var reached = Set.of(group[..1])
   for _ in group {
-    for link in @links() {
-      is_inside = group.has(link.from) and group.has(link.to)
-      if is_inside and (reached.has(link.from) or reached.has(link.to)) {
+    for link in @links_inside(group) {
+      if reached.has(link.from) or reached.has(link.to) {
         reached.extend([copy link.from, copy link.to])
       }
     }
   }
 
-  targets = Set.of(group.map(id => @originals(id)[0].target_level))
-  if reached.size < group.size or targets.size > 1 or not @barriers_between(group).is_empty() {
-    return false
+  targets = group.sorted()
+    .map(basin => BasinLevel { basin, target_level: @originals(basin)[0].target_level })
+
+  is_level = Set.of(targets.map(target => target.target_level)).size == 1
+  Obstacles {
+    protected_barriers: @links_inside(group).filter(link => link.protected == true),
+    target_levels: if is_level { [] } else { targets },
+    unreachable: group.filter(id => not reached.has(id)),
+  }
+}
+
+// What a reply or the history says about a merge that was tried.
+pub data Report is Json {
+  outcome: Text,
+  new_basin: Code,
+  basins: List<Code>,
+  removed_links: List<Link> = [],
+  obstacles: Obstacles? = none,
+}
+
+pub fn Plain.merge(edit self, group: [Code], into: Code) -> Report {
+  (obstacles, removed_links) = (@obstacles(group), @links_inside(group))
+  if obstacles != Obstacles {} {
+    return Report { outcome: "refused", new_basin: into, basins: group, obstacles }
   }
 
   for basin in @upload.basins {
     if group.has(@homes[basin.id]) { @homes[basin.id] = into }
   }
 
-  true
+  Report { outcome: "merged", new_basin: into, basins: group, removed_links }
 }
 
 pub fn Plain.model(self) -> Model {
