@@ -5,7 +5,7 @@ import sql
 import tasks
 import server/access_test { Customer }
 import server/db { Schema }
-import server/scenarios { Reply, TestClient, anonymous, as_user, kill, start }
+import server/scenarios { Reply, TestClient, anonymous, as_user, kill, set_peer, start, wait }
 import server/test_db
 import ./model { Basin, Code, Model }
 import ./plain { LinkPlans, Plain, Report, Spot }
@@ -329,6 +329,42 @@ test "a copy that races with a merge has all of it or none" {
     second = "/networks/{replies[1].int_at("id")}"
     has_merge = bo.get("{second}/merges").int_at("items.size") == 1
     expect model_of(bo, second) == if has_merge { model_of(ann, draft) } else { polder() }
+  })
+}
+
+const round_trip = 10ms
+
+// Each of these replies is put together from several statements. Random orders of tasks seldom put
+// a commit between two of them, so this slows the database, and starts each read a little later
+// than the last, until one comes after the change.
+test "a read that races with a merge or a delete sees all of it or none" {
+  set_time_limit(120s)
+  with_server(() => {
+    ann = add_account("ann")
+    source = copy_of(ann, upload(ann))
+    _ = post_merge(ann, source, ["north", "south"], "west")
+    (route, deletes) = (each("", "/model", "/trace", "/trace/west"), each(false, true))
+    set_peer("sql", :slow(round_trip))
+    for step in 0..100 {
+      draft = copy_of(ann, source)
+      before = ann.get(draft + route)
+      replies = tasks.map_index(2, at => {
+        if at == 0 {
+          wait(round_trip * step / 2)
+          return ann.get(draft + route)
+        }
+
+        wait(round_trip * 10)
+        if deletes { ann.delete(draft) } else { post_merge(ann, draft, ["west", "east"]) }
+      })
+
+      expect before.status() == 200 and replies[1].status() == if deletes { 204 } else { 201 }
+      if replies[0].body == before.body { continue }
+      expect step > 0 and replies[0].body == ann.get(draft + route).body
+      return
+    }
+
+    panic("no read came after the change")
   })
 }
 
