@@ -20,9 +20,25 @@ pub spec fn is_connected(group: Set<Code>, links: [Link]) -> Bool {
   }
 }
 
+// Whether the group can be split, without cutting a link, so that `a` and `b` are on different
+// sides.
+pub spec fn are_apart(a: Code, b: Code, group: Set<Code>, links: [Link]) -> Bool {
+  any side: Set<Code> {
+    is_uncrossed(side, group, links) and side.has(a) != side.has(b)
+  }
+}
+
+// Whether `ids` has just the members that no chain of links in the group joins to its first.
+pub spec fn lists_cut_off(ids: [Code], group: Set<Code>, links: [Link]) -> Bool {
+  every id: Code {
+    ids.has(id) == (group.has(id) and are_apart(group.keys()[0], id, group, links))
+  }
+}
+
 // Returns the members that can't be reached from the group's first. A link's direction is ignored.
 pub fn unreachable(group: Set<Code>, links: [Link]) -> List<Code> {
   claim result.is_empty() == is_connected(group, links)
+  claim lists_cut_off(result, group, links)
 
   members = group.keys()
   first = members.first() else return []

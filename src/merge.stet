@@ -1,7 +1,7 @@
 // Merges a group of basins into one.
 import ./basins { total_area, total_storage }
 import ./model { Code, Gauge, Link, Model, Rain }
-import ./obstacles { Obstacles, blocks, may_merge }
+import ./obstacles { Obstacles, blocks, explains, may_merge }
 
 // Whether something that was on the basin `before` is on the right one `after` the merge.
 pub spec fn follows(before: Code, after: Code, group: Set<Code>, into: Code) -> Bool {
@@ -28,9 +28,7 @@ pub fn merge(model: Model, group: Set<Code>, into: Code) -> Model {
   require any basin in model.basins { group.has(basin.id) }
   require every basin in model.basins { basin.storage.size == model.levels.size }
   claim succeeds == may_merge(model, group)
-  claim if fails Obstacles { protected_barriers, .. } {
-    protected_barriers == model.links.filter(link => blocks(link, group))
-  }
+  claim if fails Obstacles(refusal) { explains(refusal, model, group) }
 
   claim if succeeds {
     result.levels == model.levels and result.scenarios == model.scenarios

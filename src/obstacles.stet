@@ -1,6 +1,6 @@
 // What stands in the way of merging a group of basins.
 import json { Json }
-import ./connectivity { is_connected }
+import ./connectivity { is_connected, lists_cut_off }
 import ./model { Basin, Code, Level, Link, Model }
 
 pub data BasinLevel { basin: Code, target_level: Level }
@@ -36,9 +36,26 @@ pub spec fn may_merge(model: Model, group: Set<Code>) -> Bool {
     and every link in model.links { not blocks(link, group) }
 }
 
+// Whether `listed` has each member with its own target level, or is empty if those are all the
+// same.
+pub spec fn lists_levels(listed: [BasinLevel], group: Set<Code>, basins: [Basin]) -> Bool {
+  if has_one_target_level(group, basins) { return listed.is_empty() }
+  members = basins.filter(basin => group.has(basin.id))
+  listed.size == members.size and every at, item in listed {
+    item.basin == members[at].id and item.target_level == members[at].target_level
+  }
+}
+
+// Whether `found` has all that's in the way, and nothing else.
+pub spec fn explains(found: Obstacles, model: Model, group: Set<Code>) -> Bool {
+  found.protected_barriers == model.links.filter(link => blocks(link, group))
+    and lists_levels(found.target_levels, group, model.basins)
+    and lists_cut_off(found.unreachable, group, model.links)
+}
+
 pub fn find(model: Model, group: Set<Code>) -> Obstacles {
   claim result.is_empty() == may_merge(model, group)
-  claim result.protected_barriers == model.links.filter(link => blocks(link, group))
+  claim explains(result, model, group)
 
   Obstacles {
     protected_barriers: model.links.filter(link => link.is_protected() and link.is_inside(group)),
@@ -49,6 +66,7 @@ pub fn find(model: Model, group: Set<Code>) -> Obstacles {
 
 fn differing_levels(group: Set<Code>, basins: [Basin]) -> List<BasinLevel> {
   claim result.is_empty() == has_one_target_level(group, basins)
+  claim lists_levels(result, group, basins)
 
   members = basins.filter(basin => group.has(basin.id))
   if members.all(basin => basin.target_level == members[0].target_level) { return [] }
