@@ -1,11 +1,18 @@
 // Checks that the parts of an uploaded model fit together. Their types check each value alone.
 import ./model { Basin, Code, CubicMeters, Link, Model, SquareMeters, max_area, max_volume }
+import ./basins { total_area, total_storage }
+import ./validity {
+  are_basins_valid, are_rising, has_basin, is_link_valid, is_rainfall_valid, is_valid, never_falls,
+  wet_area,
+}
 
 // `field` is a path into the model, such as "links[3].from".
 pub data Flaw { field: Text, reason: Literal }
 
 // Fails with the first flaw that it finds.
 pub fn validate(model: Model) {
+  claim succeeds == is_valid(model)
+
   check_levels(model)
   check_ids("basins", model.basins.map(basin => copy basin.id))
   check_ids("links", model.links.map(link => copy link.id))
@@ -14,7 +21,13 @@ pub fn validate(model: Model) {
   check_basins(model.basins, model.levels.size)
 
   basin_ids = Set.of(model.basins.map(basin => copy basin.id))
-  for at, link in model.links { check_link("links[{at}]", link, basin_ids) }
+  prove every id: Code { basin_ids.has(id) == has_basin(model.basins, id) }
+  for at, link in model.links {
+    invariant every done in 0..at { is_link_valid(model.links[done], model.basins) }
+
+    check_link("links[{at}]", link, basin_ids)
+  }
+
   for at, gauge in model.gauges {
     if not basin_ids.has(gauge.basin) { fail no_such_basin("gauges[{at}].basin") }
   }
@@ -27,6 +40,8 @@ fn flaw(take field: Text, reason: Literal) -> Flaw { Flaw { field, reason } }
 fn no_such_basin(take field: Text) -> Flaw { flaw(field, "isn't one of the basins") }
 
 fn check_levels(model: Model) {
+  claim succeeds == are_rising(model.levels)
+
   if model.levels.is_empty() { fail flaw("levels", "can't be empty") }
   for at in 1..model.levels.size {
     if model.levels[at] <= model.levels[at - 1] {
@@ -36,6 +51,8 @@ fn check_levels(model: Model) {
 }
 
 fn check_ids(list: Str, ids: [Code]) {
+  claim succeeds == ids.all_distinct(id => id)
+
   var seen = Set<Code>()
   for at, id in ids {
     if not seen.add(id) { fail flaw("{list}[{at}].id", "is used twice") }
@@ -43,9 +60,16 @@ fn check_ids(list: Str, ids: [Code]) {
 }
 
 fn check_basins(basins: [Basin], level_count: Size) {
+  require level_count > 0
+  claim succeeds == are_basins_valid(basins, level_count)
+
   if basins.is_empty() { fail flaw("basins", "can't be empty") }
-  var total_area: SquareMeters = 0, total_volume: CubicMeters = 0
+  var area: SquareMeters = 0, volume: CubicMeters = 0
   for at, basin in basins {
+    invariant area.units == total_area(basins[..at]) and area <= max_area
+    invariant volume.units == total_storage(basins[..at], level_count - 1) and volume <= max_volume
+    invariant every level in 0..level_count { total_storage(basins[..at], level) <= volume.units }
+
     if basin.storage.size != level_count {
       fail flaw("basins[{at}].storage", "must have one volume for each level")
     }
@@ -55,10 +79,11 @@ fn check_basins(basins: [Basin], level_count: Size) {
     }
 
     // No level holds more than the highest, so this bounds the totals at all of them.
-    total_volume += basin.storage.last() else panic("there's at least one level")
-    total_area += basin.area
-    if total_volume > max_volume { fail flaw("basins", "hold too much water in all") }
-    if total_area > max_area { fail flaw("basins", "cover too much land in all") }
+    prove every level in 0..level_count { basin.storage[level] <= basin.storage[level_count - 1] }
+    volume += basin.storage.last() else panic("there's at least one level")
+    area += basin.area
+    if volume > max_volume { fail flaw("basins", "hold too much water in all") }
+    if area > max_area { fail flaw("basins", "cover too much land in all") }
   }
 }
 
@@ -79,10 +104,24 @@ fn check_link(path: Str, link: Link, basin_ids: Set<Code>) {
 }
 
 fn check_rainfall(model: Model) {
+  proved require model.basins.all_distinct(basin => basin.id)
+  proved require model.scenarios.all_distinct(scenario => scenario.id)
+  claim succeeds == is_rainfall_valid(model)
+
   areas = Map.of(model.basins, basin => (copy basin.id, basin.area))
   step_counts = Map.of(model.scenarios, scenario => (copy scenario.id, scenario.steps))
   var covered = Map<(Code, Code), SquareMeters>()
   for at, rain in model.rainfall {
+    invariant every key: (Code, Code) {
+      wet_area(model.rainfall[..at], key.0, key.1)
+        == if covered.get(key) is some(sum) { sum.units } else { 0 }
+    }
+
+    invariant every key, sum in covered { areas.get(key.1) is some(whole) and sum <= whole }
+    invariant every done in 0..at {
+      covered.has((model.rainfall[done].scenario, model.rainfall[done].basin))
+    }
+
     basin_area = areas.get(rain.basin) else fail no_such_basin("rainfall[{at}].basin")
     steps = step_counts.get(rain.scenario)
       else fail flaw("rainfall[{at}].scenario", "isn't one of the scenarios")
@@ -90,9 +129,9 @@ fn check_rainfall(model: Model) {
       fail flaw("rainfall[{at}].depths", "must have one depth for each of the scenario's steps")
     }
 
-    edit wet_area = covered.get_or_insert((rain.scenario, rain.basin), 0)
-    wet_area += rain.area
-    if wet_area > basin_area {
+    edit wet = covered.get_or_insert((rain.scenario, rain.basin), 0)
+    wet += rain.area
+    if wet > basin_area {
       fail flaw("rainfall[{at}].area", "makes the scenario cover more land than the basin has")
     }
   }
