@@ -20,7 +20,8 @@ import ./traces
 // Saved basins are only replaced after the lock that checks the owner, and by what `merge`
 // returned.
 claim before store.replace_part(_, _, _, saved) inside merges.merge_basins {
-  access.lock_own_copy returned _ and any merge.merge(_, _, _) returned merged { merged == saved }
+  access.lock_own_copy returned _
+    and any merge.merge(_, _, _) returned merged { merged.model == saved }
 }
 
 // An upload's size is all that limits a model, and any of these routes may handle the whole of one.

@@ -21,56 +21,69 @@ pub spec fn links_follow(before: [Link], after: [Link], group: Set<Code>, into: 
 
 pub spec fn protected_count(links: [Link]) -> Int { links.count(link => link.protected == true) }
 
+pub data Merged { model: Model, removed_links: List<Link> }
+
 // Returns the model with one new basin, `into`, in place of the group's, or fails with the
 // Obstacles. It only needs the group's basins and all that's attached to them, so `model` may be
 // just that part of a network.
-pub fn merge(model: Model, group: Set<Code>, into: Code) -> Model {
+pub fn merge(model: Model, group: Set<Code>, into: Code) -> Merged {
   require any basin in model.basins { group.has(basin.id) }
   require every basin in model.basins { basin.storage.size == model.levels.size }
   claim succeeds == may_merge(model, group)
   claim if fails Obstacles(refusal) { explains(refusal, model, group) }
 
   claim if succeeds {
-    result.levels == model.levels and result.scenarios == model.scenarios
+    result.model.levels == model.levels and result.model.scenarios == model.scenarios
   }
 
-  claim if succeeds { total_area(result.basins) == total_area(model.basins) }
+  claim if succeeds { total_area(result.model.basins) == total_area(model.basins) }
   claim if succeeds {
     every level in 0..model.levels.size {
-      total_storage(result.basins, level) == total_storage(model.basins, level)
+      total_storage(result.model.basins, level) == total_storage(model.basins, level)
     }
   }
 
   // The other basins are untouched, and the new one has every member's target level.
   claim if succeeds {
-    result.basins.last() is some(new)
+    result.model.basins.last() is some(new)
       and new.id == into
-      and result.basins == model.basins.filter(basin => not group.has(basin.id)) + [new]
+      and result.model.basins == model.basins.filter(basin => not group.has(basin.id)) + [new]
       and every basin in model.basins {
         if group.has(basin.id) { basin.target_level == new.target_level }
       }
   }
 
-  claim if succeeds { links_follow(model.links, result.links, group, into) }
+  claim if succeeds { links_follow(model.links, result.model.links, group, into) }
+  claim if succeeds {
+    result.removed_links == model.links.filter(link => group.has(link.from) and group.has(link.to))
+  }
+
+  // No link disappears without being reported.
+  claim if succeeds {
+    result.model.links.size + result.removed_links.size == model.links.size
+  }
 
   // Whatever the rules above allow, no protected barrier is ever lost.
   claim if succeeds {
-    protected_count(result.links) == protected_count(model.links)
+    protected_count(result.model.links) == protected_count(model.links)
   }
 
   claim if succeeds {
-    result.gauges.size == model.gauges.size and every at, gauge in result.gauges {
+    result.model.gauges.size == model.gauges.size and every at, gauge in result.model.gauges {
       gauge.id == model.gauges[at].id and follows(model.gauges[at].basin, gauge.basin, group, into)
     }
   }
 
   claim if succeeds {
-    result.rainfall.size == model.rainfall.size and every at, rain in result.rainfall {
+    result.model.rainfall.size == model.rainfall.size and every at, rain in result.model.rainfall {
       rain == Rain { ..model.rainfall[at], basin: rain.basin }
         and follows(model.rainfall[at].basin, rain.basin, group, into)
     }
   }
 
+  prove model.links.filter(link => not (group.has(link.from) and group.has(link.to))).size
+      + model.links.filter(link => group.has(link.from) and group.has(link.to)).size
+    == model.links.size
   found = obstacles.find(model, group)
   if not found.is_empty() { fail found }
 
@@ -85,7 +98,7 @@ pub fn merge(model: Model, group: Set<Code>, into: Code) -> Model {
     prove total_storage([combined], level) == total_storage(members, level)
   }
 
-  Model {
+  after = Model {
     levels: model.levels,
     basins: others + [combined],
     links: reattach_links(model.links, group, into),
@@ -93,6 +106,8 @@ pub fn merge(model: Model, group: Set<Code>, into: Code) -> Model {
     scenarios: model.scenarios,
     rainfall: model.rainfall.map(rain => Rain { ..rain, basin: moved(rain.basin, group, into) }),
   }
+
+  Merged { model: after, removed_links: model.links.filter(link => link.is_inside(group)) }
 }
 
 fn reattach_links(links: [Link], group: Set<Code>, into: Code) -> List<Link> {

@@ -3,7 +3,7 @@ import ./samples { polder }
 import ./validate { validate }
 
 fn merged(model: Model, group: [Code], into: Code = "new") -> Model {
-  merge(model, Set.of(group), into)
+  merge(model, Set.of(group), into).model
 }
 
 fn ends(model: Model) -> List<Text> { model.links.map(link => "{link.id} {link.from}>{link.to}") }

@@ -65,9 +65,8 @@ fn merge_basins(modeler: Modeler, edit tx: Tx, id: Id<Networks>, new: NewMerge) 
     return MergeReply { entry: history.record(edit tx, writable, attempt) }
   }
 
-  store.replace_part(edit tx, writable, new.basins, merged)
-  attempt.removed_links =
-    json.AsText(RemovedLinks(part.links.filter(link => link.is_inside(group))))
+  store.replace_part(edit tx, writable, new.basins, merged.model)
+  attempt.removed_links = json.AsText(RemovedLinks(take merged.removed_links))
   MergeReply { entry: history.record(edit tx, writable, attempt) }
 }
 
