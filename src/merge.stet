@@ -1,7 +1,10 @@
 // Merges a group of basins into one.
+part proofs/merge
+
 import ./basins { total_area, total_storage }
-import ./model { Code, Gauge, Link, Model, Rain }
+import ./model { Basin, Code, Gauge, Link, Model, Rain }
 import ./obstacles { Obstacles, blocks, explains, may_merge }
+import ./validity { has_basin, is_valid_part }
 
 // Whether something that was on the basin `before` is on the right one `after` the merge.
 pub spec fn follows(before: Code, after: Code, group: Set<Code>, into: Code) -> Bool {
@@ -19,6 +22,19 @@ pub spec fn links_follow(before: [Link], after: [Link], group: Set<Code>, into: 
   }
 }
 
+pub spec fn gauges_follow(before: [Gauge], after: [Gauge], group: Set<Code>, into: Code) -> Bool {
+  after.size == before.size and every at, gauge in after {
+    gauge.id == before[at].id and follows(before[at].basin, gauge.basin, group, into)
+  }
+}
+
+pub spec fn rain_follows(before: [Rain], after: [Rain], group: Set<Code>, into: Code) -> Bool {
+  after.size == before.size and every at, rain in after {
+    rain == Rain { ..before[at], basin: rain.basin }
+      and follows(before[at].basin, rain.basin, group, into)
+  }
+}
+
 pub spec fn protected_count(links: [Link]) -> Int { links.count(link => link.protected == true) }
 
 pub data Merged { model: Model, removed_links: List<Link> }
@@ -28,6 +44,7 @@ pub data Merged { model: Model, removed_links: List<Link> }
 // just that part of a network.
 pub fn merge(model: Model, group: Set<Code>, into: Code) -> Merged {
   require any basin in model.basins { group.has(basin.id) }
+  require every basin in model.basins { basin.id != into }
   require every basin in model.basins { basin.storage.size == model.levels.size }
   claim succeeds == may_merge(model, group)
   claim if fails Obstacles(refusal) { explains(refusal, model, group) }
@@ -69,15 +86,18 @@ pub fn merge(model: Model, group: Set<Code>, into: Code) -> Merged {
   }
 
   claim if succeeds {
-    result.model.gauges.size == model.gauges.size and every at, gauge in result.model.gauges {
-      gauge.id == model.gauges[at].id and follows(model.gauges[at].basin, gauge.basin, group, into)
-    }
+    gauges_follow(model.gauges, result.model.gauges, group, into)
   }
 
   claim if succeeds {
-    result.model.rainfall.size == model.rainfall.size and every at, rain in result.model.rainfall {
-      rain == Rain { ..model.rainfall[at], basin: rain.basin }
-        and follows(model.rainfall[at].basin, rain.basin, group, into)
+    rain_follows(model.rainfall, result.model.rainfall, group, into)
+  }
+
+  // The result passes every check of an upload. So no two basins share an id, no link joins a basin
+  // to itself, and no link, gauge or rain is left on a basin that's gone.
+  claim every elsewhere: List<Code> {
+    if succeeds and is_valid_part(model, elsewhere) and not elsewhere.has(into) {
+      is_valid_part(result.model, elsewhere)
     }
   }
 
@@ -98,6 +118,7 @@ pub fn merge(model: Model, group: Set<Code>, into: Code) -> Merged {
     prove total_storage([combined], level) == total_storage(members, level)
   }
 
+  spec new = combined
   after = Model {
     levels: model.levels,
     basins: others + [combined],
@@ -107,6 +128,7 @@ pub fn merge(model: Model, group: Set<Code>, into: Code) -> Merged {
     rainfall: model.rainfall.map(rain => Rain { ..rain, basin: moved(rain.basin, group, into) }),
   }
 
+  proof stays_valid(model, after, group, new)
   Merged { model: after, removed_links: model.links.filter(link => link.is_inside(group)) }
 }
 

@@ -23,7 +23,7 @@ pub fn validate(model: Model) {
   basin_ids = Set.of(model.basins.map(basin => copy basin.id))
   prove every id: Code { basin_ids.has(id) == has_basin(model.basins, id) }
   for at, link in model.links {
-    invariant every done in 0..at { is_link_valid(model.links[done], model.basins) }
+    invariant every done in 0..at { is_link_valid(model.links[done], model.basins, []) }
 
     check_link("links[{at}]", link, basin_ids)
   }

@@ -2,14 +2,18 @@
 import ./basins { total_area, total_storage }
 import ./model { Basin, Code, Level, Link, Model, Rain, max_area, max_volume }
 
-pub spec fn is_valid(model: Model) -> Bool {
+pub spec fn is_valid(model: Model) -> Bool { is_valid_part(model, []) }
+
+// A merge loads only part of a network, whose links may also end on the basins that are
+// `elsewhere`.
+pub spec fn is_valid_part(model: Model, elsewhere: [Code]) -> Bool {
   are_rising(model.levels)
     and model.basins.all_distinct(basin => basin.id)
     and model.links.all_distinct(link => link.id)
     and model.gauges.all_distinct(gauge => gauge.id)
     and model.scenarios.all_distinct(scenario => scenario.id)
     and are_basins_valid(model.basins, model.levels.size)
-    and (every link in model.links { is_link_valid(link, model.basins) })
+    and (every link in model.links { is_link_valid(link, model.basins, elsewhere) })
     and (every gauge in model.gauges { has_basin(model.basins, gauge.basin) })
     and is_rainfall_valid(model)
 }
@@ -33,9 +37,9 @@ pub spec fn never_falls(basin: Basin) -> Bool {
   every at in 1..basin.storage.size { basin.storage[at - 1] <= basin.storage[at] }
 }
 
-pub spec fn is_link_valid(link: Link, basins: [Basin]) -> Bool {
-  has_basin(basins, link.from)
-    and has_basin(basins, link.to)
+pub spec fn is_link_valid(link: Link, basins: [Basin], elsewhere: [Code]) -> Bool {
+  (has_basin(basins, link.from) or elsewhere.has(link.from))
+    and (has_basin(basins, link.to) or elsewhere.has(link.to))
     and link.from != link.to
     and (link.kind == :pump) == (link.capacity is not none)
     and (link.kind == :barrier) == (link.protected is not none)
