@@ -8,7 +8,7 @@ pub spec fn total_storage(basins: [Basin], level: Int) -> Int {
   basins.sum(basin => if basin.storage.get(level) is some(volume) { volume.units } else { 0 })
 }
 
-// The sums can't leave their ranges, since an upload's totals are checked against the same ones.
+// The sums can't leave their ranges in a valid model, as `validity.sums_stay_in_range` proves.
 pub fn combine(members: [Basin], id: Code) -> Basin {
   require not members.is_empty()
   require every member in members { member.storage.size == members[0].storage.size }

@@ -65,3 +65,18 @@ pub spec fn wet_area(rainfall: [Rain], scenario: Code, basin: Code) -> Int {
     0
   })
 }
+
+// Whichever of a valid model's basins are merged, their sums fit in one basin.
+pub proof fn sums_stay_in_range(model: Model, elsewhere: [Code], group: Set<Code>) {
+  require is_valid_part(model, elsewhere)
+
+  spec members = model.basins.filter(basin => group.has(basin.id))
+  claim 0 <= total_area(members) <= max_area.units
+  claim every level in 0..model.levels.size {
+    0 <= total_storage(members, level) <= max_volume.units
+  }
+
+  prove every level in 0..model.levels.size {
+    total_storage(members, level) <= total_storage(model.basins, level)
+  }
+}
