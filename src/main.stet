@@ -11,11 +11,33 @@ import server/http
 import ./access { Role }
 import ./accounts
 import ./database
+import ./history
 import ./merge
 import ./merges
 import ./networks
 import ./store
 import ./traces
+
+// Only these functions write to the database, so a new route can't get round the claims below.
+claim never uses Db.write except [
+  accounts.add_account,
+  accounts.replace_token,
+  networks.insert_network,
+  networks.delete_network,
+  store.insert,
+  store.replace_part,
+  history.record,
+  history.copy_all,
+]
+
+// An upload never changes. A network's contents can only be written by the transaction that adds
+// it, or by one that has locked it as the caller's own and found it to be a copy.
+claim before access.writable(modeler, id) inside db.change {
+  (any networks.insert_network(_, _, _, _, _) returned added { added.id == id })
+    or any access.lock_own(owner, _, locked) returned network {
+      identical(owner, modeler) and locked == id and network.original_id is not none
+    }
+}
 
 // Saved basins are only replaced after the lock that checks the owner, and by what `merge`
 // returned.

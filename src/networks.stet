@@ -59,12 +59,7 @@ fn add_network(
   model: Model,
   original_id: Int?,
 ) -> Network {
-  own = access.own_networks(modeler)
-  network = row.required(tx.execute_one<Network>("""
-    insert into {own} (name, owner_id, original_id, levels)
-    values ({name}, {access.account_id(modeler)}, {original_id}, {model.levels}::numeric[])
-    returning *
-    """))
+  network = insert_network(modeler, edit tx, name, model.levels, original_id)
   store.insert(edit tx, access.writable(modeler, network.id), model)
 
   // This comes last, so that its lock isn't held while a large model is saved.
@@ -73,6 +68,20 @@ fn add_network(
   }
 
   network
+}
+
+fn insert_network(
+  modeler: Modeler,
+  edit tx: Tx,
+  name: Str,
+  levels: [Level],
+  original_id: Int?,
+) -> Network {
+  row.required(tx.execute_one<Network>("""
+    insert into {access.own_networks(modeler)} (name, owner_id, original_id, levels)
+    values ({name}, {access.account_id(modeler)}, {original_id}, {levels}::numeric[])
+    returning *
+    """))
 }
 
 fn download(reader: SignedIn<Text>, edit tx: Tx, id: Id<Networks>) -> Model {
