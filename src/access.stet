@@ -226,3 +226,12 @@ pub fn writable(modeler: Modeler, id: Id<Networks>) -> Writable {
     merges: Merges.under(own).writable().under_parent(id),
   }
 }
+
+// For claims: whether these are the tables of that network.
+pub spec fn gave_readable(id: Id<Networks>, rows: Readable) -> Bool {
+  any readable(_, asked) returned given { asked == id and identical(given, rows) }
+}
+
+pub spec fn gave_writable(id: Id<Networks>, rows: Writable) -> Bool {
+  any writable(_, asked) returned given { asked == id and identical(given, rows) }
+}

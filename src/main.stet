@@ -17,6 +17,7 @@ import ./merges
 import ./networks
 import ./store
 import ./traces
+import ./validate
 
 // Only these functions write to the database, so a new route can't get round the claims below.
 claim never uses Db.write except [
@@ -39,12 +40,17 @@ claim before access.writable(modeler, id) inside db.change {
     }
 }
 
-// Saved basins are only replaced after the lock that checks the owner, and by what `merge`
-// returned.
-claim before store.replace_part(_, _, _, saved) inside merges.merge_basins {
-  access.lock_own_copy returned _
-    and any merge.merge(_, _, _) returned merged { merged.model == saved }
+// A new network is filled with a model that passed validation, or with one that was saved before.
+claim before store.insert(_, to, model) inside db.change {
+  (validate.validate(model) returned _ or any store.load(_, _) returned loaded { loaded == model })
+    and any networks.insert_network(_, _, _, levels, _) returned added {
+      levels == model.levels and access.gave_writable(added.id, to)
+    }
 }
+
+// This handler's own claims say what it may save.
+claim never uses store.replace_part except [merges.merge_basins]
+claim never uses history.record except [merges.merge_basins]
 
 // An upload's size is all that limits a model, and any of these routes may handle the whole of one.
 const whole_models = http.Options { max_body: 16 << 20, memory: 1 << 30, cpu: 10s, time_limit: 5m }

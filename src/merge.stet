@@ -44,6 +44,7 @@ pub data Merged { model: Model, removed_links: List<Link> }
 // just that part of a network.
 pub fn merge(model: Model, group: Set<Code>, into: Code) -> Merged {
   require any basin in model.basins { group.has(basin.id) }
+  proved require every id in group { has_basin(model.basins, id) }
   require every basin in model.basins { basin.id != into }
   require every basin in model.basins { basin.storage.size == model.levels.size }
   claim succeeds == may_merge(model, group)

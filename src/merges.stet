@@ -11,7 +11,9 @@ import ./access { Modeler, Network, Networks }
 import ./history { Attempt, Entry, Outcome, RemovedLinks }
 import ./merge { merge }
 import ./model { Code, Model }
+import ./obstacles { Obstacles }
 import ./store
+import ./validity { has_basin }
 
 pub fn add_routes(edit router: http.Router<Text>) {
   router.change("POST /networks/:id/merges", merge_basins)
@@ -42,6 +44,43 @@ type Chosen = List<Code> where it.size >= 2, "must list at least two basins"
 data NewMerge is Json { basins: Chosen, new_basin: Code }
 
 fn merge_basins(modeler: Modeler, edit tx: Tx, id: Id<Networks>, new: NewMerge) -> MergeReply {
+  // Nothing is read until the network in the path is locked. Then the chosen basins are loaded.
+  claim before access.readable(_, _) { access.lock_own_copy(_, _, id) returned _ }
+  claim before store.load_part(_, rows, ids) {
+    access.gave_readable(id, rows) and ids == new.basins
+  }
+
+  // What's merged is what was loaded, as the request asked, and the new id was found to be unused.
+  claim before merge(model, group, into) {
+    group.keys() == new.basins
+      and into == new.new_basin
+      and (any store.load_part(_, _, _) returned part { part == model })
+      and any history.is_id_taken(_, rows, asked) returned is_taken {
+        access.gave_readable(id, rows) and asked == into and not is_taken
+      }
+  }
+
+  // Those same basins are replaced, by the merge's result.
+  claim before store.replace_part(_, rows, ids, saved) {
+    access.gave_writable(id, rows)
+      and ids == new.basins
+      and any merge(_, _, _) returned merged { merged.model == saved }
+  }
+
+  // The history and the reply say what really happened.
+  claim before history.record(_, rows, attempt) {
+    access.gave_writable(id, rows)
+      and attempt.basins == new.basins
+      and attempt.new_basin == new.new_basin
+      and is_outcome_true(attempt)
+  }
+
+  claim if succeeds {
+    any history.record(_, _, _) returned entry { entry == result.entry }
+  }
+
+  claim store.replace_part.calls.size <= 1 and history.record.calls.size <= 1
+
   access.lock_own_copy(modeler, edit tx, id)
   (readable, writable) = (access.readable(modeler.caller, id), access.writable(modeler, id))
   part = store.load_part(edit tx, readable, new.basins)
@@ -59,9 +98,9 @@ fn merge_basins(modeler: Modeler, edit tx: Tx, id: Id<Networks>, new: NewMerge) 
     modeler_id: access.account_id(modeler),
   }
 
-  merged = merge(part, group, new.new_basin) catch obstacles {
+  merged = merge(part, group, new.new_basin) catch found {
     attempt.outcome = :refused
-    attempt.obstacles = json.AsText(obstacles)
+    attempt.obstacles = json.AsText(found)
     return MergeReply { entry: history.record(edit tx, writable, attempt) }
   }
 
@@ -70,11 +109,32 @@ fn merge_basins(modeler: Modeler, edit tx: Tx, id: Id<Networks>, new: NewMerge) 
   MergeReply { entry: history.record(edit tx, writable, attempt) }
 }
 
+spec fn is_outcome_true(attempt: Attempt) -> Bool {
+  match attempt.outcome {
+    :merged => store.replace_part returned _
+      and attempt.obstacles is none
+      and any merge(_, _, _) returned merged {
+        attempt.removed_links.value == RemovedLinks(merged.removed_links)
+      }
+    :refused => not store.replace_part called
+      and attempt.removed_links.value == RemovedLinks([])
+      and any merge(_, _, _) failed Obstacles(found) {
+        attempt.obstacles is some(saved) and saved.value == found
+      }
+  }
+}
+
 // Fails unless each of `chosen` is a different basin of the model.
 fn group_in(model: Model, chosen: [Code]) -> Set<Code> {
+  claim succeeds
+    == (chosen.all_distinct(id => id) and every id in chosen { has_basin(model.basins, id) })
+  claim if succeeds { result.keys() == chosen }
+
   known = Set.of(model.basins.map(basin => copy basin.id))
   var group = Set<Code>()
   for at, id in chosen {
+    invariant group.keys() == chosen[..at]
+
     if not known.has(id) {
       unknown = error.conflict("isn't one of the network's basins", code: "unknown_basin")
       fail error.with_field(unknown, "basins[{at}]")

@@ -44,6 +44,17 @@ fn upload(modeler: Modeler, edit tx: Tx, new: Upload) -> Created<Network> {
 data NewCopy is Json { name: Name }
 
 fn copy_network(modeler: Modeler, edit tx: Tx, id: Id<Networks>, new: NewCopy) -> Created<Network> {
+  // The model and its history are both read from the source, while it's held still.
+  claim before store.load(_, rows) {
+    access.lock_to_copy(_, _, id) returned _ and access.gave_readable(id, rows)
+  }
+
+  claim if succeeds {
+    any history.copy_all(_, from, to) returned _ {
+      access.gave_readable(id, from) and access.gave_writable(result.value.id, to)
+    }
+  }
+
   source = access.lock_to_copy(modeler, edit tx, id)
   rows = access.readable(modeler.caller, id)
   model = store.load(edit tx, rows)
