@@ -62,7 +62,9 @@ pub fn copy_all(edit tx: Tx, from: Readable, to: Writable) {
 }
 
 pub fn lineage(edit tx: Tx, rows: Readable) -> Lineage {
-  Lineage(tx.all<Step>("select new_basin, basins from {rows.merges} where outcome = 'merged'"))
+  Lineage(
+    tx.all<Step>("select new_basin, basins from {rows.merges} where outcome = 'merged' order by id")
+  )
 }
 
 // Whether the network has a basin with this id, or had one before a merge.
