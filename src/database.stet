@@ -1,5 +1,6 @@
 // The tables, and the constraints that hold whichever route writes to them.
 import server/db
+import server/db_rules
 import server/idempotency_sql
 
 pub type Migrations {}
@@ -107,6 +108,73 @@ pub Migrations is db.Schema {
           modeler_id bigint not null references account,
           created_at timestamptz not null default now());
         create index merge_attempt_by_network on merge_attempt (network_id, id)
+        """,
+    ),
+
+    // Adding up a whole network at each commit would make a small merge as slow as a copy. So
+    // triggers keep running totals, from just the rows that each statement adds or removes.
+    // `keep_total` starts one, given an expression for what each row of a table adds to it.
+    db.step(
+      "create_total",
+      """
+        create table total (
+          network_id bigint not null references network on delete cascade,
+          name text not null,
+          amount numeric not null,
+          primary key (network_id, name));
+
+        create function keep_total(total_name text, table_name text, amount text)
+        returns void language plpgsql as $keep$
+        declare
+          adder text := table_name || '_adds_to_' || total_name;
+          event record;
+          add_rows text := $add$
+            insert into total
+            select network_id, %L, %s * coalesce(sum(%s), 0) from %I
+            where network_id in (select id from network) group by network_id
+            on conflict (network_id, name) do update set amount = total.amount + excluded.amount
+            $add$;
+        begin
+          execute format(
+            'create function %I() returns trigger language plpgsql set jit = off as %L',
+            adder,
+            format('begin %s; return null; end',
+              format(add_rows, total_name, 'tg_argv[0]::int', amount, 'changed')));
+          for event in
+            select * from (values ('insert', 'new', 1), ('delete', 'old', -1),
+              ('update', 'new', 1), ('update', 'old', -1)) as events (kind, side, sign)
+          loop
+            execute format(
+              'create trigger %I after %s on %I referencing %s table as changed execute function %I(%L)',
+              concat_ws('_', total_name, event.kind, event.side),
+              event.kind, table_name, event.side, adder, event.sign);
+          end loop;
+          execute format(add_rows, total_name, '1', amount, table_name);
+        end
+        $keep$
+        """,
+    ),
+
+    // Each level's volume is weighted by a hash of its place, so that one number stands for the
+    // totals at all of them, and water that moves to another level is noticed.
+    db.step(
+      "total_area_and_storage",
+      """
+        select keep_total('area', 'basin', 'area');
+        select keep_total('storage', 'basin', $$(
+          select sum(volume * hashint8extended(place, 0))
+          from unnest(storage) with ordinality as entry (volume, place))$$)
+        """,
+    ),
+    db_rules.always(
+      "copy_has_totals_of_upload",
+      "network",
+      """
+        original_id is null
+          or (select jsonb_object_agg(name, amount) from total
+              where network_id = network.id and amount <> 0)
+            = (select jsonb_object_agg(name, amount) from total
+              where network_id = network.original_id and amount <> 0)
         """,
     ),
   ]

@@ -456,3 +456,71 @@ test "the server agrees with a plain model" (links: LinkPlans, odd_one: Spot?, a
     expect model_of(ann, original) == uploaded
   })
 }
+
+// ## What the database refuses, whichever route sends it
+
+// Network 1 is an upload, and network 2 is a copy whose north and south have become west.
+fn with_merged_copy(scene: fn()) {
+  with_server(() => {
+    ann = add_account("ann")
+    expect post_merge(ann, copy_of(ann, upload(ann)), ["north", "south"], "west").status() == 201
+    wait(1s)
+    scene()
+  })
+}
+
+// Runs the statements in one transaction, and returns "committed" or the database's error.
+fn try_commit(statements: [sql.Statement]) -> Text {
+  with db.Pool = db.new_pool(), db.Db = test_db.of_scene() {
+    db.transaction(tx => for statement in statements { tx.execute(statement) }) catch e {
+      return "{e}"
+    }
+  }
+
+  "committed"
+}
+
+fn expect_refused(rule: Str, statements: [sql.Statement]) {
+  for statement in statements { expect try_commit([statement]).contains(rule) }
+}
+
+test "a copy can't be saved with more or less land or storage than its upload" {
+  with_merged_copy(() => {
+    expect_refused("copy_has_totals_of_upload", [
+      "update basin set area = area - 0.01 where id = 'west'",
+      "update basin set storage[2] = storage[2] + 0.001 where id = 'west'",
+      "update basin set storage[1] = storage[1] + 1, storage[2] = storage[2] - 1 where id = 'west'",
+      "update basin set storage = storage[1:2] where id = 'west'",
+      "insert into basin values (2, 'extra', 1, 0, array[0, 0, 0])",
+      "insert into network (name, owner_id, original_id, levels) select 'empty', 1, 1, levels from network",
+    ])
+
+    // The totals only have to be right at the commit.
+    expect try_commit([
+      "update basin set area = area - 1 where id = 'west'",
+      "update basin set area = area + 1 where id = 'east' and network_id = 2",
+    ]) == "committed"
+  })
+}
+
+const old_copy: Sql = """
+  with added as (
+    insert into network (name, owner_id, original_id, levels)
+    values ('upload', 1, null, array[0]), ('copy', 1, 1, array[0])),
+  basins as (
+    insert into basin values
+      (1, 'a', 1, 0, array[1]), (1, 'b', 2, 0, array[2]), (1, 'c', 4, 0, array[4]),
+      (2, 'ab', 3, 0, array[3]), (2, 'c', 4, 0, array[4])),
+  links as (
+    insert into link values
+      (1, 'x', 'channel', 'a', 'b'), (1, 'y', 'channel', 'b', 'c'), (2, 'y', 'channel', 'ab', 'c'))
+  insert into merge_attempt (network_id, outcome, new_basin, basins, removed_links, modeler_id)
+  values (2, 'merged', 'ab', array['a', 'b'], '[\{"id":"x","kind":"channel","from":"a","to":"b"}]', 1)
+  """
+
+test "a copy from before totals were kept can still be merged, and is checked" {
+  test_db.run(main, database.Migrations.steps[..8], inserts: [old_copy], () => {
+    expect post_merge(admin(), "/networks/2", ["ab", "c"]).status() == 201
+    expect_refused("copy_has_totals_of_upload", ["update basin set area = 8 where id = 'new'"])
+  })
+}
