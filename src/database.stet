@@ -177,5 +177,38 @@ pub Migrations is db.Schema {
               where network_id = network.original_id and amount <> 0)
         """,
     ),
+
+    // The rest are checksums. This one counts the basins that a merge replaced in place of the one
+    // that it made, so it only matches the upload's while the history accounts for each original.
+    db.step(
+      "total_originals",
+      """
+        select keep_total('originals', 'basin', 'hashtextextended(id, 0)');
+        select keep_total('originals', 'merge_attempt', $$case when outcome = 'merged' then
+          (select sum(hashtextextended(member, 0)) from unnest(basins) as member)
+            - hashtextextended(new_basin, 0) end$$)
+        """,
+    ),
+
+    // Each link is either still there or listed as removed. A removed one counts as unprotected, so
+    // the history can't account for a protected barrier.
+    db.step(
+      "total_links",
+      """
+        select keep_total('links', 'link', $$
+          hash_record_extended((id, kind, capacity, protected is true), 0)$$);
+        select keep_total('links', 'merge_attempt', $$(
+          select sum(hash_record_extended((link.id, kind, capacity, false), 0))
+          from jsonb_to_recordset(removed_links) as link (id text, kind text, capacity numeric))$$)
+        """,
+    ),
+    db.step(
+      "total_gauges_and_rain",
+      """
+        select keep_total('gauges', 'gauge', 'hashtextextended(id, 0)');
+        select keep_total('scenarios', 'scenario', 'hash_record_extended((id, step_minutes, steps), 0)');
+        select keep_total('rain', 'rain', 'hash_record_extended((scenario, area, depths), 0)')
+        """,
+    ),
   ]
 }

@@ -480,8 +480,8 @@ fn try_commit(statements: [sql.Statement]) -> Text {
   "committed"
 }
 
-fn expect_refused(rule: Str, statements: [sql.Statement]) {
-  for statement in statements { expect try_commit([statement]).contains(rule) }
+fn expect_refused(reason: Str, statements: [sql.Statement]) {
+  for statement in statements { expect try_commit([statement]).contains(reason) }
 }
 
 test "a copy can't be saved with more or less land or storage than its upload" {
@@ -500,6 +500,54 @@ test "a copy can't be saved with more or less land or storage than its upload" {
       "update basin set area = area - 1 where id = 'west'",
       "update basin set area = area + 1 where id = 'east' and network_id = 2",
     ]) == "committed"
+  })
+}
+
+test "a copy can't be saved with a link, a gauge or rain lost or altered" {
+  with_merged_copy(() => {
+    expect_refused("copy_has_totals_of_upload", [
+      "delete from link where network_id = 2 and id = 'culvert'",
+      "update link set capacity = 1.750001 where network_id = 2 and id = 'mill'",
+      "update link set protected = false where network_id = 2 and id = 'dike'",
+      "update merge_attempt set removed_links = '[]'",
+      "delete from gauge where basin = 'west'",
+      "update scenario set step_minutes = 5 where network_id = 2",
+      "delete from rain where basin = 'west' and area = 10000.5",
+      "update rain set depths = array[depths[2], depths[1]] where basin = 'west'",
+    ])
+
+    // These break a foreign key.
+    expect_refused("a link to another record doesn't allow this change", [
+      "update gauge set basin = 'north' where basin = 'west'",
+      "update rain set basin = 'north' where basin = 'west'",
+      "update link set from_basin = 'north' where from_basin = 'west'",
+      "update link set to_basin = 'north' where to_basin = 'west'",
+    ])
+  })
+}
+
+test "the history can account for a removed barrier, unless it was protected" {
+  with_merged_copy(() => {
+    (id, outcome) = each(("weir", "committed"), ("dike", "copy_has_totals_of_upload"))
+    expect try_commit([
+      """
+        update merge_attempt set removed_links =
+          removed_links || (select to_jsonb(link) from link where network_id = 2 and id = {id})
+        """,
+      "delete from link where network_id = 2 and id = {id}",
+    ]).contains(outcome)
+  })
+}
+
+test "a copy can't be saved with a history that loses an original, or has one twice" {
+  with_merged_copy(() => {
+    expect_refused("copy_has_totals_of_upload", [
+      "update merge_attempt set basins = array['north']",
+      "update merge_attempt set basins = array['north', 'east']",
+      "update merge_attempt set basins = array['north', 'south', 'east']",
+      "update merge_attempt set new_basin = 'other'",
+      "delete from merge_attempt",
+    ])
   })
 }
 
