@@ -5,6 +5,13 @@ import server/idempotency_sql
 
 pub type Migrations {}
 
+// `now()` is when this transaction began, so it's only the `created_at` of a network that it added.
+const is_copy_or_new: Literal = """
+  not exists (
+    select 1 from network
+    where network.id = new.network_id and original_id is null and created_at <> now())
+  """
+
 // At startup the server runs any of these that it hasn't run before. To change a table, add a step
 // at the end, and never edit one that has run.
 pub Migrations is db.Schema {
@@ -208,6 +215,28 @@ pub Migrations is db.Schema {
         select keep_total('gauges', 'gauge', 'hashtextextended(id, 0)');
         select keep_total('scenarios', 'scenario', 'hash_record_extended((id, step_minutes, steps), 0)');
         select keep_total('rain', 'rain', 'hash_record_extended((scenario, area, depths), 0)')
+        """,
+    ),
+
+    // Any write to a network's contents adds or updates one of its totals, even if it adds zero. So
+    // these two rules cover every row of an upload, at the cost of a few checks.
+    db_rules.on_insert("upload_gains_nothing", "total", is_copy_or_new),
+    db_rules.on_update("upload_never_changes", "total", is_copy_or_new),
+    db_rules.on_update(
+      "network_is_fixed",
+      "network",
+      """
+        (new.owner_id, new.original_id, new.levels, new.created_at)
+          is not distinct from (old.owner_id, old.original_id, old.levels, old.created_at)
+        """,
+    ),
+    db_rules.on_insert(
+      "copy_has_levels_of_upload",
+      "network",
+      """
+        new.original_id is null or exists (
+          select 1 from network upload
+          where upload.id = new.original_id and upload.original_id is null and upload.levels = new.levels)
         """,
     ),
   ]

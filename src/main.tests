@@ -551,6 +551,59 @@ test "a copy can't be saved with a history that loses an original, or has one tw
   })
 }
 
+test "an upload can't be changed, even if it has no copy to compare with" {
+  with_server(() => {
+    ann = add_account("ann")
+    original = upload(ann)
+    wait(1s)
+    expect_refused("upload_never_changes", [
+      "update basin set target_level = 0",
+      "insert into basin values (1, 'extra', 1, 0, array[0, 0, 0])",
+      "update link set from_basin = to_basin, to_basin = from_basin",
+      "update gauge set basin = 'town'",
+      "update scenario set step_minutes = 5",
+      "delete from rain",
+    ])
+
+    expect_refused("network_is_fixed", [
+      "update network set levels = array[1, 2, 3]",
+      "update network set original_id = 1",
+      "update network set owner_id = 1",
+      "update network set created_at = now()",
+    ])
+
+    expect model_of(ann, original) == polder()
+  })
+}
+
+test "an upload that has no gauges can't be given one" {
+  with_server(() => {
+    model = Model { ..polder(), gauges: [] }
+    _ = upload(admin(), json.object().put("name", "Bare").put("model", model).finish())
+    wait(1s)
+    expect_refused("upload_gains_nothing", ["insert into gauge values (1, 'extra', 'town')"])
+  })
+}
+
+test "a copy descends from an upload, and lists the same levels" {
+  with_merged_copy(() => {
+    (original_id, top, outcome) = each(
+      (1, -1, "committed"),
+      (1, 0, "copy_has_levels_of_upload"),
+      (2, -1, "copy_has_levels_of_upload"),
+    )
+
+    // It's given the right totals, so that no other rule refuses it.
+    expect try_commit([
+      """
+        insert into network (name, owner_id, original_id, levels)
+        values ('x', 1, {original_id}, array[-2, -1.5, {top}::bigint])
+        """,
+      "insert into total select 3, name, amount from total where network_id = 1",
+    ]).contains(outcome)
+  })
+}
+
 const old_copy: Sql = """
   with added as (
     insert into network (name, owner_id, original_id, levels)
