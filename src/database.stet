@@ -239,5 +239,23 @@ pub Migrations is db.Schema {
           where upload.id = new.original_id and upload.original_id is null and upload.levels = new.levels)
         """,
     ),
+
+    // A basin's id is either an original's or made by one merge, or a trace would be ambiguous.
+    db.step(
+      "index_new_basins",
+      """
+        create unique index concurrently if not exists merge_by_new_basin
+        on merge_attempt (network_id, new_basin) where outcome = 'merged'
+        """,
+    ),
+    db_rules.on_insert(
+      "new_basin_is_no_original",
+      "merge_attempt",
+      """
+        new.outcome <> 'merged' or not exists (
+          select 1 from network join basin on basin.network_id = network.original_id
+          where network.id = new.network_id and basin.id = new.new_basin)
+        """,
+    ),
   ]
 }

@@ -462,8 +462,8 @@ test "the server agrees with a plain model" (links: LinkPlans, odd_one: Spot?, a
 // Network 1 is an upload, and network 2 is a copy whose north and south have become west.
 fn with_merged_copy(scene: fn()) {
   with_server(() => {
-    ann = add_account("ann")
-    expect post_merge(ann, copy_of(ann, upload(ann)), ["north", "south"], "west").status() == 201
+    draft = copy_of(admin(), upload(admin()))
+    expect post_merge(admin(), draft, ["north", "south"], "west").status() == 201
     wait(1s)
     scene()
   })
@@ -548,6 +548,26 @@ test "a copy can't be saved with a history that loses an original, or has one tw
       "update merge_attempt set new_basin = 'other'",
       "delete from merge_attempt",
     ])
+  })
+}
+
+test "a merge can't be saved with an id that its copy once had" {
+  with_merged_copy(() => {
+    (id, outcome) =
+      each(("fresh", "committed"), ("north", "new_basin_is_no_original"), ("west", "already"))
+    expect post_merge(admin(), "/networks/2", ["west", "east"]).status() == 201
+
+    // This renames the river, by a merge of one basin.
+    expect try_commit([
+      "insert into basin select 2, {id}, area, target_level, storage from basin where network_id = 2 and id = 'river'",
+      "update link set from_basin = {id} where network_id = 2 and from_basin = 'river'",
+      "update link set to_basin = {id} where network_id = 2 and to_basin = 'river'",
+      "delete from basin where network_id = 2 and id = 'river'",
+      """
+        insert into merge_attempt (network_id, outcome, new_basin, basins, removed_links, modeler_id)
+        values (2, 'merged', {id}, array['river'], '[]', 1)
+        """,
+    ]).contains(outcome)
   })
 }
 
