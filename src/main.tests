@@ -262,7 +262,10 @@ test "a copy of a copy keeps its history, and then goes its own way" {
     first = copy_of(ann, upload(ann))
     _ = post_merge(ann, first, ["south", "town"])
     _ = post_merge(ann, first, ["north", "south"])
+    wait(1m)
     second = copy_of(bo, first)
+    expect bo.get("{second}/merges").text_at("items.1.created_at")
+      == bo.get("{first}/merges").text_at("items.1.created_at")
     expect post_merge(bo, second, ["east", "town"], "north").text_at("code") == "id_taken"
     expect post_merge(bo, second, ["east", "town"], "village").status() == 201
     expect ann.get("{first}/merges").int_at("items.size") == 2
@@ -450,7 +453,11 @@ test "the server agrees with a plain model" (links: LinkPlans, odd_one: Spot?, a
       expect trace.text_at("basins.{at}.id") == basin.id
       expect trace.json_at("basins.{at}.originals")
         == json.encode(originals.map(part => copy part.id))
-      expect ann.get("{draft}/trace/{basin.id}").json_at("originals") == json.encode(originals)
+
+      detail = ann.get("{draft}/trace/{basin.id}")
+      expect detail.json_at("basin") == json.encode(basin)
+      expect detail.json_at("originals") == json.encode(originals)
+      expect json.decode<List<Report>>(detail.json_at("merges")) == expected.merges_into(basin.id)
     }
 
     expect model_of(ann, original) == uploaded

@@ -43,7 +43,11 @@ pub fn small_model(plans: LinkPlans, odd_one: Spot?) -> Model {
   model
 }
 
-pub data Plain { upload: Model, homes: Map<Code, Code> }
+pub data Plain {
+  upload: Model,
+  homes: Map<Code, Code>,
+  merges: List<(Code, Report)> = [],  // Each that was made, with one of the originals in it.
+}
 
 pub fn Plain.new(upload: Model) -> Plain {
   Plain { upload, homes: Map.of(upload.basins, basin => (copy basin.id, copy basin.id)) }
@@ -103,7 +107,13 @@ pub fn Plain.merge(edit self, group: [Code], into: Code) -> Report {
     if group.has(@homes[basin.id]) { @homes[basin.id] = into }
   }
 
-  Report { outcome: "merged", new_basin: into, basins: group, removed_links }
+  report = Report { outcome: "merged", new_basin: into, basins: group, removed_links }
+  @merges.push((copy @originals(into)[0].id, report))
+  report
+}
+
+pub fn Plain.merges_into(self, home: Code) -> List<Report> {
+  @merges.filter(made => @homes[made.0] == home).map(made => copy made.1)
 }
 
 pub fn Plain.model(self) -> Model {
