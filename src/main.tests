@@ -8,7 +8,7 @@ import server/db { Schema }
 import server/scenarios { Reply, TestClient, anonymous, as_user, kill, set_peer, start, wait }
 import server/test_db
 import ./model { Basin, Code, Model }
-import ./plain { LinkPlans, Plain, Report, Spot }
+import ./plain { LinkPlan, LinkPlans, Plain, Report, Spot }
 import ./samples { polder, polder_upload }
 import ./validate { validate }
 
@@ -420,6 +420,28 @@ type Actions = List<Action> where it.size <= 10
 
 test "the server agrees with a plain model" (links: LinkPlans, odd_one: Spot?, actions: Actions) {
   set_time_limit(120s)
+  compare_with_plain(links, odd_one, actions)
+}
+
+// A quick run generates few cases, so this one has every kind of obstacle and two separate merges.
+test "the server agrees with a plain model on each kind of outcome" {
+  links: LinkPlans = [
+    LinkPlan { from: 2, to: 1, kind: :barrier, is_protected: true },
+    LinkPlan { from: 4, to: 0, kind: :pump, is_protected: false },
+  ]
+
+  compare_with_plain(links, 5, [
+    :join(0),
+    :join(1),
+    :merge_three(5, 2, 3),
+    :switch_to_copy,
+    :join(2),
+    :join(3),
+    :merge_three(0, 4, 5),
+  ])
+}
+
+fn compare_with_plain(links: LinkPlans, odd_one: Spot?, actions: Actions) {
   with_server(() => {
     (ann, uploaded) = (add_account("ann"), plain.small_model(links, odd_one))
     original = upload(ann, json.object().put("name", "Small").put("model", uploaded).finish())
