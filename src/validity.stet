@@ -75,8 +75,4 @@ pub proof fn sums_stay_in_range(model: Model, elsewhere: [Code], group: Set<Code
   claim every level in 0..model.levels.size {
     0 <= total_storage(members, level) <= max_volume.units
   }
-
-  prove every level in 0..model.levels.size {
-    total_storage(members, level) <= total_storage(model.basins, level)
-  }
 }

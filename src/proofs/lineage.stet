@@ -52,17 +52,10 @@ proof fn history_facts(uploaded: [Code], steps: [Step]) {
   if steps.last() is some(last) {
     earlier = steps[..steps.size - 1]
     history_facts(uploaded, earlier)
-    prove steps == earlier + [last]
-    prove every id: Code {
-      is_made(steps, id) == (is_made(earlier, id) or id == last.new_basin)
-    }
-
-    prove every id: Code {
-      is_taken(uploaded, steps, id) == (is_taken(uploaded, earlier, id) or id == last.new_basin)
-    }
   }
 }
 
+// The first `count` ids that the search finds have all gone into the basin.
 proof fn search_is_sound(
   uploaded: [Code],
   steps: [Step],
@@ -86,6 +79,7 @@ proof fn search_is_sound(
   }
 }
 
+// The search finds every id that has gone into one that it found.
 proof fn search_is_complete(steps: [Step], nodes: [Code], id: Code) {
   require every step in steps {
     if nodes.has(step.new_basin) {

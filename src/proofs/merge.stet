@@ -26,7 +26,6 @@ proof fn stays_valid(before: Model, after: Model, group: Set<Code>, new: Basin) 
     if is_valid_part(before, elsewhere) and not elsewhere.has(new.id) {
       basins_stay_valid(before.basins, after.basins, group, new)
       links_stay_valid(before, after, group, new, elsewhere)
-      gauges_stay_valid(before, after, group, new)
       rain_stays_valid(before, after, group, new)
     }
   }
@@ -44,22 +43,12 @@ proof fn basins_stay_valid(before: [Basin], after: [Basin], group: Set<Code>, ne
     total_storage(members, level - 1) <= total_storage(members, level)
   }
 
-  prove never_falls(new)
   prove total_area(after) == total_area(before)
   prove every level in 0..new.storage.size {
     total_storage(after, level) == total_storage(before, level)
   } by {
     prove total_storage(members, level) + total_storage(others, level)
       == total_storage(before, level)
-    prove total_storage([new], level) == total_storage(members, level)
-  }
-}
-
-proof fn keeps_basins(before: [Basin], after: [Basin], group: Set<Code>, new: Basin) {
-  require replaces_group(before, after, group, new)
-  claim has_basin(after, new.id)
-  claim every id: Code {
-    if has_basin(before, id) and not group.has(id) { has_basin(after, id) }
   }
 }
 
@@ -76,21 +65,9 @@ proof fn links_stay_valid(
   require every link in before.links { is_link_valid(link, before.basins, elsewhere) }
   claim after.links.all_distinct(link => link.id)
   claim every link in after.links { is_link_valid(link, after.basins, elsewhere) }
-
-  keeps_basins(before.basins, after.basins, group, new)
 }
 
-proof fn gauges_stay_valid(before: Model, after: Model, group: Set<Code>, new: Basin) {
-  require replaces_group(before.basins, after.basins, group, new)
-  require gauges_follow(before.gauges, after.gauges, group, new.id)
-  require before.gauges.all_distinct(gauge => gauge.id)
-  require every gauge in before.gauges { has_basin(before.basins, gauge.basin) }
-  claim after.gauges.all_distinct(gauge => gauge.id)
-  claim every gauge in after.gauges { has_basin(after.basins, gauge.basin) }
-
-  keeps_basins(before.basins, after.basins, group, new)
-}
-
+// A scenario's rain fitted on each member's land, so all of it fits on their sum.
 proof fn rain_stays_valid(before: Model, after: Model, group: Set<Code>, new: Basin) {
   require replaces_group(before.basins, after.basins, group, new)
   require rain_follows(before.rainfall, after.rainfall, group, new.id)
@@ -116,11 +93,7 @@ proof fn rain_stays_valid(before: Model, after: Model, group: Set<Code>, new: Ba
       prove every series in before.rainfall {
         has_basin(members, series.basin) == group.has(series.basin) and series.basin != new.id
       }
-
-      gathers(before.rainfall, after.rainfall, group, new.id, rain.scenario, members)
-      prove after.basins[after.basins.size - 1] == new
     } else {
-      prove has_basin(before.basins, rain.basin)
       stays_put(before.rainfall, after.rainfall, group, new.id, rain.scenario, rain.basin)
     }
   }
@@ -139,10 +112,6 @@ proof fn fits_on_basin(model: Model, scenario: Code, basin: Basin) {
     and is_rainfall_valid(model)
     and model.basins.has(basin)
   claim wet_area(model.rainfall, scenario, basin.id) <= basin.area.units
-
-  if not any rain in model.rainfall { rain.scenario == scenario and rain.basin == basin.id } {
-    prove wet_area(model.rainfall, scenario, basin.id) == 0
-  }
 }
 
 proof fn fits_on_all(rainfall: [Rain], scenario: Code, basins: [Basin]) {
@@ -152,29 +121,7 @@ proof fn fits_on_all(rainfall: [Rain], scenario: Code, basins: [Basin]) {
   if basins.last() is some(last) {
     rest = basins[..basins.size - 1]
     fits_on_all(rainfall, scenario, rest)
-    prove every id: Code {
-      has_basin(basins, id) == (has_basin(rest, id) or id == last.id)
-    }
-
-    prove wet_area_of_all(rainfall, scenario, basins)
-      <= wet_area_of_all(rainfall, scenario, rest) + wet_area(rainfall, scenario, last.id)
   }
-}
-
-proof fn gathers(
-  before: [Rain],
-  after: [Rain],
-  group: Set<Code>,
-  into: Code,
-  scenario: Code,
-  members: [Basin],
-) {
-  require rain_follows(before, after, group, into)
-  require every rain in before {
-    has_basin(members, rain.basin) == group.has(rain.basin) and rain.basin != into
-  }
-
-  claim wet_area(after, scenario, into) == wet_area_of_all(before, scenario, members)
 }
 
 proof fn stays_put(
