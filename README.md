@@ -78,20 +78,70 @@ more is refused, and never rounded. [NOTES.md](NOTES.md) has the other rules.
 
 ## What's proved, and what's tested
 
-These are proved of the function that works out a merge, for every model and choice of basins:
+### Proved
+
+Of the function that works out a merge, for every model and choice of basins:
 
 - The total area, and the total storage at each listed level, stay exactly the same.
 - It merges if, and only if, the basins are connected, share a target level, and have no protected
-  barrier between them. A refusal lists exactly the protected barriers between them.
+  barrier between them. A refusal lists exactly the protected barriers between them, each basin's
+  target level if those differ, and the basins that can't be reached from the first.
 - The new basin has that target level, and the other basins don't change.
-- Just the links with both ends in the group are removed, and never a protected barrier. Every other
-  link keeps its direction and capacity, and an end that was in the group is now on the new basin.
+- Just the links with both ends in the group are removed, and never a protected barrier. It reports
+  exactly those. Every other link keeps its direction and capacity, and an end that was in the group
+  is now on the new basin.
 - Every gauge and every rain series is kept, unchanged apart from following its basin.
+- Given an unused id, it leaves a valid model valid. So no two basins share an id, and every link,
+  gauge and rain series is on a basin that exists.
 
-It's also proved that the code which replaces saved basins is only given that function's result.
+Of the check on an upload, and of tracing:
 
-The rest is only tested: checking an upload, loading and saving the right rows, the history, tracing
-to originals, the other details of a refusal, who may do what, and that an upload never changes. The
-tests compare the server with a plain model of the rules, race its requests, crash it during a
-merge, and run models of the largest size. At run time, the database refuses a link, a gauge or rain
-whose basin is missing.
+- The check passes if, and only if, the model's parts fit together as
+  [src/validity.stet](src/validity.stet) defines. Any of such a model's basins add up to an area and
+  volumes that are in range.
+- If each merge in a history took basins that the copy then had, and an unused id, then each original
+  is in the trace of exactly one of the copy's basins, the one that it was merged into. A trace lists
+  nothing else.
+
+Of every route, including any that's added later:
+
+- A network's contents are only written by the request that creates it, or after it has been locked
+  as the caller's own and found to be a copy. So no route can change an upload's contents.
+- A new network is only filled with a model that passed the check, or one that was loaded from a
+  network.
+- Only the merge route replaces basins. It loads the basins that the request names, from the locked
+  network, checks that the new id is unused, and saves the merge's result in place of those same
+  basins. The entry that it records and returns has that merge's outcome, removed links and obstacles.
+
+The proofs stop at the SQL. They show which of the program's functions are called, in what order and
+with what, and not which rows a statement reads, locks or writes. They say nothing about a request
+that panics or runs out of time, though that saves nothing.
+
+### Checked by the database
+
+Whichever route or program writes, a transaction is refused unless:
+
+- A copy has its upload's levels and total area, and the same total storage at each level.
+- Each original is either a basin of the copy, or named by one merge in its history. No merge reuses
+  a basin's id.
+- Each of the upload's links is in the copy, with its kind, capacity and protection, or is listed as
+  removed. A protected barrier has to be in the copy.
+- A copy has its upload's gauges, scenarios and rain, and no link, gauge or rain is on a missing basin.
+- An upload is as it was when it was added, or is deleted whole.
+
+Storage, originals, links, gauges, scenarios and rain are compared by running checksums of 64-bit
+hashes, so that a merge doesn't have to read the whole network. Those catch a mistake, but not a
+forgery, a `truncate` or a write to the checksums' own table. They don't check which basin a link, a
+gauge or rain is on, a pump's direction, or whether a merge was allowed.
+
+### Only tested
+
+- That the statements load, lock and save the right rows, and that a valid request is accepted.
+- Reading a request, the limits on single values, and the field that an error names.
+- The JSON of each reply, the summary, listing the history, and the merges that a trace lists.
+- Signing in, roles, who owns a network, deleting one, and the quotas.
+
+The tests compare the server's merges, refusals, models, history and traces with a plain model of the
+rules. They race writes with each other, start reads at every stage of a merge or a delete, crash the
+server during a merge, send the database writes that it has to refuse, and run models of the largest
+size.
