@@ -5,13 +5,9 @@ import sys
 from concurrent.futures import ThreadPoolExecutor
 
 sys.path.insert(0, os.path.join(os.path.dirname(os.path.realpath(__file__)), "lib"))
-from service import call, row_of_basins, running
+from service import call, copy_of, row_of_basins, running, upload
 
 CLIENTS, MERGES = 10, 25
-
-
-def copy_of(network):
-    return f"/networks/{call(201, 'POST', network + '/copies', {'name': 'Coarse'})['id']}"
 
 
 def work(client):
@@ -36,8 +32,7 @@ def check(draft, merges):
 
 
 with running():
-    model = row_of_basins(count=4_000, levels=20, steps=12)
-    original = f"/networks/{call(201, 'POST', '/networks', {'name': 'Region', 'model': model})['id']}"
+    original = upload(row_of_basins(count=4_000, levels=20, steps=12))
     shared = copy_of(original)
     with ThreadPoolExecutor(CLIENTS) as pool:
         for draft in list(pool.map(work, range(CLIENTS))):

@@ -37,6 +37,19 @@ def call(status, method, path, body=None):
     return reply
 
 
+def sql(statement):
+    subprocess.run(["psql", "-Xqv", "ON_ERROR_STOP=1", "-c", statement, os.environ["DATABASE_URL"]], check=True)
+
+
+def upload(model):
+    """Returns the network's path."""
+    return f"/networks/{call(201, 'POST', '/networks', {'name': 'Region', 'model': model})['id']}"
+
+
+def copy_of(network):
+    return f"/networks/{call(201, 'POST', network + '/copies', {'name': 'Coarse'})['id']}"
+
+
 @contextlib.contextmanager
 def running():
     server = subprocess.Popen([os.environ["PROGRAM"]], env={**os.environ, "ADMIN_TOKEN": TOKEN})
