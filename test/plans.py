@@ -1,5 +1,8 @@
 #!/usr/bin/env python3
-"""A large merge is quick, even if Postgres has so far only seen small networks."""
+"""No route is much slower on a large network than it is in a new database, whatever was there before.
+
+Postgres chooses its plans by the rows that it has seen, and a bad one can take quadratic time.
+"""
 import os
 import sys
 import time
@@ -7,7 +10,9 @@ import time
 sys.path.insert(0, os.path.join(os.path.dirname(os.path.realpath(__file__)), "lib"))
 from service import call, copy_of, row_of_basins, running, sql, upload
 
-BASINS = 30_000
+BASINS = 25_000
+LARGE = row_of_basins(count=BASINS, levels=1, steps=1)
+TABLES = "network, basin, link, gauge, scenario, rain, merge_attempt"
 
 
 def use_small_networks():
@@ -18,17 +23,57 @@ def use_small_networks():
         call(204, "DELETE", draft)
 
 
+def add_networks_of_one_link():
+    for _ in range(300):
+        upload(row_of_basins(count=2, levels=1, steps=1))
+
+
+def add_network_of_parallel_links():
+    model = row_of_basins(count=2, levels=1, steps=1)
+    model["links"] = [{"id": f"c{n}", "kind": "channel", "from": "b0", "to": "b1"} for n in range(20_000)]
+    upload(model)
+
+
+def add_and_delete_large_network():
+    original = upload(LARGE)
+    draft = copy_of(original)
+    upload(row_of_basins(count=2, levels=1, steps=1))  # It keeps the emptied tables from shrinking.
+    for network in [draft, original]:
+        call(204, "DELETE", network)
+
+
+def time_each_route():
+    seconds = {}
+
+    def timed(name, request):
+        started = time.monotonic()
+        reply = request()
+        seconds[name] = time.monotonic() - started
+        return reply
+
+    original = timed("upload", lambda: upload(LARGE))
+    draft = timed("copy", lambda: copy_of(original))
+    merge = {"basins": [f"b{n}" for n in range(BASINS * 2 // 3)], "new_basin": "new"}
+    timed("merge", lambda: call(201, "POST", draft + "/merges", merge))
+    for path in ["", "/model", "/merges", "/trace", "/trace/new"]:
+        timed(f"GET {path}", lambda: call(200, "GET", draft + path))
+    timed("delete copy", lambda: call(204, "DELETE", draft))
+    timed("delete upload", lambda: call(204, "DELETE", original))
+    return seconds
+
+
 with running():
-    use_small_networks()
-    sql("vacuum analyze")
-    use_small_networks()  # Postgres keeps a statement's plan once it has run five times.
+    allowed = 2 * sum(time_each_route().values())
 
-    model = row_of_basins(count=BASINS, levels=1, steps=1)
-    started = time.monotonic()
-    draft = copy_of(upload(model))
-    allowed = 4 * (time.monotonic() - started)
-
-    started = time.monotonic()
-    call(201, "POST", draft + "/merges", {"basins": [f"b{n}" for n in range(BASINS * 2 // 3)], "new_basin": "new"})
-    took = time.monotonic() - started
-    assert took < allowed, f"the merge took {took:.0f} s, and may take {allowed:.0f} s"
+problems = []
+for fill in [use_small_networks, add_networks_of_one_link, add_network_of_parallel_links, add_and_delete_large_network]:
+    with running():
+        sql("delete from network")
+        sql(f"vacuum full {TABLES}")
+        fill()
+        sql(f"vacuum analyze {TABLES}")
+        use_small_networks()  # Postgres keeps a statement's plan once it has run five times.
+        for route, took in time_each_route().items():
+            if took > allowed:
+                problems.append(f"after {fill.__name__}: {route} took {took:.0f} s, and may take {allowed:.0f} s")
+assert not problems, "\n".join(problems)
