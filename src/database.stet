@@ -257,5 +257,48 @@ pub Migrations is db.Schema {
           where network.id = new.network_id and basin.id = new.new_basin)
         """,
     ),
+
+    // Postgres takes a network that its statistics don't list, as any new one is, to have one row.
+    // It may then check a foreign key by reading the whole network, once for each basin. So it's
+    // given no statistics about networks. Restating a column's type drops the ones that it has.
+    db.step(
+      "no_statistics_on_link",
+      "alter table link alter network_id set statistics 0, alter network_id type bigint",
+    ),
+    db.step(
+      "no_statistics_on_gauge",
+      "alter table gauge alter network_id set statistics 0, alter network_id type bigint",
+    ),
+    db.step(
+      "no_statistics_on_rain",
+      "alter table rain alter network_id set statistics 0, alter network_id type bigint",
+    ),
+
+    // It does the same if it believes that a table is nearly empty, and autovacuum only corrects
+    // that some time after the commit. So a small table is counted as soon as it gains many rows.
+    db.step(
+      "recount_small_tables",
+      """
+        create function recount_if_small() returns trigger language plpgsql as $recount$
+        begin
+          if (select count(*) from added) >= 100
+            and (select reltuples from pg_class where oid = tg_relid) < 10000
+          then
+            execute format('analyze (skip_locked) %s (network_id)', tg_relid::regclass);
+          end if;
+          return null;
+        end
+        $recount$;
+
+        do $$ declare table_name text; begin
+          foreach table_name in array array['scenario', 'basin', 'link', 'gauge', 'rain'] loop
+            execute format(
+              'create trigger recount after insert on %I referencing new table as added
+              execute function recount_if_small()',
+              table_name);
+          end loop;
+        end $$
+        """,
+    ),
   ]
 }

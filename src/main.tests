@@ -7,7 +7,7 @@ import server/access_test { Customer }
 import server/db { Schema }
 import server/scenarios { Reply, TestClient, anonymous, as_user, kill, set_peer, start, wait }
 import server/test_db
-import ./model { Basin, Code, Model }
+import ./model { Basin, Code, Gauge, Link, Model, Rain }
 import ./plain { LinkPlan, LinkPlans, Plain, Report, Spot }
 import ./samples { polder, polder_upload }
 import ./validate { validate }
@@ -439,6 +439,31 @@ test "the server agrees with a plain model on each kind of outcome" {
     :join(3),
     :merge_three(0, 4, 5),
   ])
+}
+
+// `store.among` picks rows in one way for up to 50 ids, and in another for more.
+test "the server agrees with a plain model on a merge of many basins" {
+  with_server(() => {
+    ids = List.filled_by(53, at => "b{at.zero_pad(2)}")
+    var uploaded = Model { levels: [0, 1], basins: [], scenarios: polder().scenarios }
+    for at, id in ids {
+      uploaded.basins.push(Basin { id, area: 1, target_level: 0, storage: [1, 2] })
+      uploaded.links.push(Link { id, kind: :channel, from: id, to: ids[(at + 1) % ids.size] })
+      uploaded.gauges.push(Gauge { id, basin: id })
+      uploaded.rainfall.push(Rain { scenario: "storm", basin: id, area: 1, depths: [1, 2] })
+    }
+
+    body = json.object().put("name", "Ring").put("model", uploaded).finish()
+    (draft, group) = (copy_of(admin(), upload(admin(), body)), ids[..each(50, 51)])
+    var expected = Plain(uploaded)
+    report = expected.merge(group.map(id => id), "new")
+    expect json.decode<Report>(post_merge(admin(), draft, group).body) == report
+    expect model_of(admin(), draft) == expected.model()
+
+    trace = admin().get("{draft}/trace/new")
+    expect trace.json_at("originals") == json.encode(expected.originals("new"))
+    expect json.decode<List<Report>>(trace.json_at("merges")) == [report]
+  })
 }
 
 fn compare_with_plain(links: LinkPlans, odd_one: Spot?, actions: Actions) {

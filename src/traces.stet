@@ -8,6 +8,7 @@ import server/verbs { Verbs }
 import ./access { Network, Networks }
 import ./history { Entry }
 import ./model { Basin, Code }
+import ./store
 
 pub fn add_routes(edit router: http.Router<Text>) {
   router.query("GET /networks/:id/trace", trace_network)
@@ -42,11 +43,11 @@ fn trace_basin(reader: SignedIn<Text>, edit tx: Tx, id: Id<Networks>, basin: Cod
   BasinTrace {
     basin: current,
     originals: tx.all<Basin>(
-      "select * from {uploaded} where id = any({lineage.originals(basin)}) order by id"
+      "select * from {uploaded} where id {store.among(lineage.originals(basin))} order by id"
     ),
     merges: tx.all<Entry>("""
       select * from {rows.merges}
-      where outcome = 'merged' and new_basin = any({lineage.ancestry(basin)}) order by id
+      where outcome = 'merged' and new_basin {store.among(lineage.ancestry(basin))} order by id
       """),
   }
 }
