@@ -256,6 +256,64 @@ test "when a copy's history has no room for refusals, merges are still made" {
   })
 }
 
+// Adds a refusal to network 2, which lists that many basins. Their ids take 32 bytes each.
+fn add_refusal(name: Str, basin_count: Int) {
+  with db.Pool = db.new_pool(), db.Db = test_db.of_scene() {
+    _ = db.execute("""
+      insert into merge_attempt
+        (network_id, outcome, new_basin, basins, removed_links, obstacles, modeler_id)
+      select 2, 'refused', {name}, array_agg(md5(n::text)), '[]', '\{}', 1
+      from generate_series(1, {basin_count}::int) as n
+      """)
+  }
+}
+
+table EntrySize | basin_count: Int {
+  small         | 2
+  large         | 20_000
+  huge          | 40_000
+}
+
+type EntrySizes = List<EntrySize> where it.size <= 5
+type PageLimit = Int where 1 <= it <= 4
+
+fn check_pages(sizes: EntrySizes, limit: PageLimit) {
+  with_server(() => {
+    draft = copy_of(admin(), upload(admin()))
+    for at, size in sizes { add_refusal("r{at}", size.basin_count) }
+
+    var seen = 0, after = ""
+    loop {
+      page = admin().get("{draft}/merges?limit={limit}&after={after}")
+      count = page.int_at("items.size")
+      expect count <= limit and (count == 1 or page.body.size < 1_200_000)
+      for at in 0..count {
+        expect page.text_at("items.{at}.new_basin") == "r{seen + at}"
+      }
+
+      // Only large entries cut a page short.
+      wanted = sizes[seen..].first_items(limit)
+      expect count == wanted.size or (count > 0 and wanted.any(size => size != :small))
+      seen += count
+      after = json.parse(page.body).at("next").opt_text() else break
+    }
+
+    expect seen == sizes.size
+  })
+}
+
+test "a history's pages have each entry once, and only a page of one is large" (
+  sizes: EntrySizes,
+  limit: PageLimit,
+) {
+  set_time_limit(120s)
+  check_pages(sizes, limit)
+}
+
+test "a page is cut short between two large entries, and a huge one has a page to itself" {
+  check_pages([:large, :small, :large, :huge, :small], 4)
+}
+
 test "a copy of a copy keeps its history, and then goes its own way" {
   with_server(() => {
     (ann, bo) = (add_account("ann"), add_account("bo"))
