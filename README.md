@@ -54,7 +54,8 @@ A `reviewer` may read, a `modeler` may also write, and an `admin` may also manag
 | `POST /accounts/:id/token` | Gives the account a new bearer token, which ends its last |
 | `GET /healthz` | Says whether the server is up |
 
-A list takes `limit` (up to 100), and `after`, which is the last page's `next`. A write other than a
+A list takes `limit` (up to 100), and `after`, which is the last page's `next`. A page of the
+history has fewer entries if they're large, so go on until there's no `next`. A write other than a
 new token can be retried safely under an `Idempotency-Key` header. An error has an `error`, and may
 have a `code` and a `field`.
 

@@ -3,7 +3,7 @@ import error
 import format
 import json { Json }
 import sql { Row }
-import server/db { Tx }
+import server/db { Page, Tx }
 import server/row
 import server/row_ids { Id }
 import ./access { Merges, Readable, Writable }
@@ -12,6 +12,11 @@ import ./model { Code, Link }
 import ./obstacles { Obstacles }
 
 const max_refusals_per_network = 10_000
+const max_page_bytes = 1 << 20
+
+// An entry's size once Postgres has compressed it, which it knows without reading the entry.
+const stored_bytes: Sql =
+  "pg_column_size(basins) + pg_column_size(removed_links) + coalesce(pg_column_size(obstacles), 0)"
 
 pub type Outcome = merged | refused
 pub Outcome is Json
@@ -50,6 +55,22 @@ pub fn record(edit tx: Tx, rows: Writable, attempt: Attempt) -> Entry {
       {attempt.obstacles}, {attempt.modeler_id})
     returning *
     """))
+}
+
+data Weight is Row { id: Int, bytes: Int }
+
+// One entry can be larger than a whole model, so a page ends early if its entries are large. It
+// always has the first.
+pub fn page(edit tx: Tx, entries: sql.Rows<Merges>, wanted: db.PageRequest) -> Page<Entry> {
+  weights: sql.Rows<Weight> = "select id, {stored_bytes} as bytes from {entries}"
+  var count = 0, bytes = 0
+  for weight in tx.page<Weight>(weights, "id", wanted).items {
+    bytes += weight.bytes
+    if bytes > max_page_bytes { break }
+    count += 1
+  }
+
+  tx.page<Entry>(entries, "id", db.PageRequest { after: wanted.after, limit: max(count, 1) })
 }
 
 pub fn copy_all(edit tx: Tx, from: Readable, to: Writable) {

@@ -37,7 +37,7 @@ fn list_merges(
     entries = entries.where("{basin} = any(basins) or new_basin = {basin}")
   }
 
-  tx.page<Entry>(entries, "id", paging.page())
+  history.page(edit tx, entries, paging.page())
 }
 
 type Chosen = List<Code> where it.size >= 2, "must list at least two basins"
