@@ -268,6 +268,28 @@ fn add_refusal(name: Str, basin_count: Int) {
   }
 }
 
+// Repeats the first entry of the history.
+fn repeat_refusal(times: Int) {
+  with db.Pool = db.new_pool(), db.Db = test_db.of_scene() {
+    _ = db.execute("""
+      insert into merge_attempt
+        (network_id, outcome, new_basin, basins, removed_links, obstacles, modeler_id)
+      select network_id, outcome, new_basin, basins, removed_links, obstacles, modeler_id
+      from merge_attempt, generate_series(1, {times}::int) where id = 1
+      """)
+  }
+}
+
+test "a copy's refusals can't take much more than 256 MiB" {
+  set_time_limit(120s)
+  with_server(() => {
+    draft = copy_of(admin(), upload(admin()))
+    add_refusal("x", 29_000)  // This takes just under 1 MiB.
+    repeat_refusal(259)
+    expect post_merge(admin(), draft, ["south", "town"]).text_at("code") == "history_full"
+  })
+}
+
 table EntrySize | basin_count: Int {
   small         | 2
   large         | 20_000
