@@ -280,13 +280,30 @@ fn repeat_refusal(times: Int) {
   }
 }
 
-test "a copy's refusals can't take much more than 256 MiB" {
+test "refusals are kept until they take 256 MiB, wherever their bulk is, and merges go on" {
   set_time_limit(120s)
   with_server(() => {
-    draft = copy_of(admin(), upload(admin()))
+    original = upload(admin())
+    draft = copy_of(admin(), original)
     add_refusal("x", 29_000)  // This takes just under 1 MiB.
-    repeat_refusal(259)
+    if each(false, true) {
+      expect try_commit([
+        "alter table merge_attempt alter obstacles set storage external",  // It isn't compressed.
+        """
+          update merge_attempt
+          set basins = basins[1:2], obstacles = jsonb_build_object('unreachable', basins)
+          """,
+      ]) == "committed"
+    }
+
+    repeat_refusal(253)
+    expect post_merge(admin(), draft, ["south", "town"]).text_at("code") == "merge_refused"
+    repeat_refusal(5)
     expect post_merge(admin(), draft, ["south", "town"]).text_at("code") == "history_full"
+    expect post_merge(admin(), draft, ["south", "north"]).status() == 201
+
+    other = copy_of(admin(), original)
+    expect post_merge(admin(), other, ["south", "town"]).text_at("code") == "merge_refused"
   })
 }
 
