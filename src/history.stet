@@ -12,6 +12,7 @@ import ./model { Code, Link }
 import ./obstacles { Obstacles }
 
 const max_refusals_per_network = 10_000
+const max_refusal_bytes_per_network = 256 << 20
 const max_page_bytes = 1 << 20
 
 // An entry's size once Postgres has compressed it, which it knows without reading the entry.
@@ -39,11 +40,16 @@ pub data Entry is Json, Row { id: Id<Merges>, attempt: format.Flat<Attempt>, cre
 // An attempt is all in the entry's own row.
 pub Entry is row_ids.Searchable { skip attempt }
 
+data Usage is Row { entries: Int, bytes: Int }
+
 pub fn record(edit tx: Tx, rows: Writable, attempt: Attempt) -> Entry {
   // Only refusals need a quota, since each merge uses up a basin.
   if attempt.outcome == :refused {
-    refusals = tx.one<Int>("select count(*) from {rows.merges} where outcome = 'refused'")
-    if row.required(refusals) >= max_refusals_per_network {
+    used = row.required(tx.one<Usage>("""
+      select count(*) as entries, coalesce(sum({stored_bytes}), 0) as bytes
+      from {rows.merges} where outcome = 'refused'
+      """))
+    if used.entries >= max_refusals_per_network or used.bytes >= max_refusal_bytes_per_network {
       fail error.conflict("the merge was refused, and the history is full", code: "history_full")
     }
   }
