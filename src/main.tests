@@ -468,6 +468,45 @@ test "a read that races with a merge or a delete sees all of it or none" {
   })
 }
 
+const busy_clients = 6
+
+// Has several clients each send `busy` over and over, so that their requests always overlap.
+// Returns the status of `write`, and how many of theirs were answered while it waited.
+fn amid(busy: fn() -> Reply, write: fn() -> Reply) -> (Int, Int) {
+  set_peer("sql", :slow(round_trip))
+  sent_at = Clock.now() + round_trip * 35
+  answers = tasks.map_index(busy_clients + 1, at => {
+    if at == busy_clients {
+      wait(sent_at - Clock.now())
+      return [(write().status(), Clock.now())]
+    }
+
+    wait(round_trip * 3 * at)
+    List.filled_by(6, _ => (busy().status(), Clock.now()))
+  })
+
+  (status, written_at) = answers[busy_clients][0]
+  (status, answers.sum(own => own.count(answer => sent_at < answer.1 < written_at)))
+}
+
+test "a modeler who keeps copying can't hold up a merge, or the end of their own token" {
+  set_time_limit(120s)
+  with_server(() => {
+    (ann, bo) = (add_account("ann"), add_account("bo"))
+    draft = copy_of(ann, upload(ann))
+    merges = each(false, true)
+    (status, overtaken_by) = amid(
+      () => post_copy(bo, draft),
+      () => {
+        if merges { return post_merge(ann, draft, ["north", "south"]) }
+        admin().post("/accounts/3/token", "")
+      },
+    )
+
+    expect status == 201 and overtaken_by <= 2 * busy_clients
+  })
+}
+
 test "an original isn't deleted while it's being copied" {
   with_server(() => {
     (ann, bo) = (add_account("ann"), add_account("bo"))
