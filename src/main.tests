@@ -489,22 +489,39 @@ fn amid(busy: fn() -> Reply, write: fn() -> Reply) -> (Int, Int) {
   (status, answers.sum(own => own.count(answer => sent_at < answer.1 < written_at)))
 }
 
-test "a modeler who keeps copying can't hold up a merge, or the end of their own token" {
+type Write = add_upload | add_copy | try_merge | delete_copy | new_token_for_ann | new_token_for_bo
+
+test "no stream of writes keeps another write waiting for more than its turn" {
   set_time_limit(120s)
   with_server(() => {
     (ann, bo) = (add_account("ann"), add_account("bo"))
     draft = copy_of(ann, upload(ann))
-    merges = each(false, true)
-    (status, overtaken_by) = amid(
-      () => post_copy(bo, draft),
-      () => {
-        if merges { return post_merge(ann, draft, ["north", "south"]) }
-        admin().post("/accounts/3/token", "")
-      },
-    )
+    _ = post_merge(ann, draft, ["north", "south"])  // So each copy's history refers to Ann.
+    busy = each(Write.add_upload, Write.add_copy, Write.try_merge)
+    write = each(Write.all)
+    (status, overtaken_by) =
+      amid(() => send_write(busy, ann, bo, draft), () => send_write(write, ann, bo, draft))
 
-    expect status == 201 and overtaken_by <= 2 * busy_clients
+    // A copy takes as long as two uploads, and may then wait for its turn. Starved, it would
+    // see 30.
+    expect overtaken_by <= 3 * busy_clients
+    expect status == match write {
+      :try_merge => 409
+      :delete_copy => 204
+      else => 201
+    }
   })
+}
+
+fn send_write(write: Write, ann: TestClient, bo: TestClient, anns_copy: Str) -> Reply {
+  match write {
+    :add_upload => bo.post("/networks", polder_upload)
+    :add_copy => post_copy(bo, anns_copy)
+    :try_merge => post_merge(ann, anns_copy, ["new", "town"], "all")
+    :delete_copy => ann.delete(anns_copy)
+    :new_token_for_ann => admin().post("/accounts/2/token", "")
+    :new_token_for_bo => admin().post("/accounts/3/token", "")
+  }
 }
 
 test "an original isn't deleted while it's being copied" {
