@@ -46,6 +46,7 @@
 - A downloaded model's lists are sorted by id, and its rainfall by scenario and basin.
 - An upload can't be deleted while it has copies. Deleting a copy deletes its history. Not even an
   admin may change or delete someone else's network.
+- A new token ends the last at once, but a request that's already running goes on to its end.
 - A modeler may keep 1,000 networks. A copy's history keeps refusals until it has 10,000, or they
   take 256 MiB once compressed. After that a refused merge gets 409 `history_full`, without its
   obstacles.

@@ -93,14 +93,25 @@ pub fn Network.upload_id(self) -> Int { @original_id else @id.value }
 
 // ## Locks
 // Changes run at read committed, so only these keep what a handler has read true until it commits.
+//
+// A shared lock on a row overtakes a writer that's waiting for it, so overlapping copies could keep
+// a merge waiting for ever. Postgres grants advisory locks in order, so each begins with one.
+// Those belong to the whole database, so their keys have the schema's name.
 
 // Holds a network still while it's copied. Others may copy it at the same time.
 pub fn lock_to_copy(_: Modeler, edit tx: Tx, id: Id<Networks>) -> Network {
+  _ = tx.one<Text>(
+    "select pg_advisory_xact_lock_shared(hashtextextended(current_schema() || '.network', {id}))"
+  )
   error.found(tx.one<Network>("select * from {Networks.rows()} where id = {id} for share"))
 }
 
 // Locks a network that the modeler is about to change, so that changes to it take turns.
 pub fn lock_own(modeler: Modeler, edit tx: Tx, id: Id<Networks>) -> Network {
+  _ = tx.one<Text>("""
+    select pg_advisory_xact_lock(hashtextextended(current_schema() || '.network', {id}))
+    from {own_networks(modeler)} where id = {id}
+    """)
   if tx.find_for_update<Network>(own_networks(modeler), id) is some(network) { return network }
   _ = error.found(tx.find<Network>(networks(modeler.caller), id))
   fail error.forbidden("that network is another modeler's, so make your own copy of it")
@@ -116,8 +127,11 @@ pub fn lock_own_copy(modeler: Modeler, edit tx: Tx, id: Id<Networks>) {
 
 // Counts the modeler's networks, and has their other requests wait to do so until this one ends.
 pub fn lock_and_count_own(modeler: Modeler, edit tx: Tx) -> Int {
-  // A stronger lock would wait for each change that has added a row that refers to the account.
-  _ = tx.one<Int>("select id from {Accounts.writable(modeler.caller.owner())} for no key update")
+  // The account's row isn't locked, so that nothing its owner does can hold up a new token.
+  me = account_id(modeler)
+  _ = tx.one<Text>(
+    "select pg_advisory_xact_lock(hashtextextended(current_schema() || '.account', {me}))"
+  )
   row.required(tx.one<Int>("select count(*) from {own_networks(modeler)}"))
 }
 

@@ -300,5 +300,16 @@ pub Migrations is db.Schema {
         end $$
         """,
     ),
+
+    // Changing a column that a foreign key could refer to waits for every transaction that has
+    // added one of the account's rows. No key can refer to a partial index, so a new token doesn't.
+    db.step(
+      "index_tokens",
+      """
+        create unique index concurrently if not exists account_by_token
+        on account (token_hash) where token_hash is not null
+        """,
+    ),
+    db.step("drop_token_key", "alter table account drop constraint account_token_hash_key"),
   ]
 }
