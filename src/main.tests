@@ -524,6 +524,32 @@ fn send_write(write: Write, ann: TestClient, bo: TestClient, anns_copy: Str) -> 
   }
 }
 
+// Holds network 2 for a minute, as a large merge or copy might.
+fn hold_copy_for_a_minute() {
+  with db.Pool = db.new_pool(), db.Db = test_db.of_scene() {
+    db.transaction_no_retry(tx => {
+      for _ in 0..60 {
+        _ = tx.one<Int>("select id from network where id = 2 for update")
+        wait(1s)
+      }
+    })
+  }
+}
+
+test "one modeler's slow requests don't keep the admin from ending their token" {
+  set_time_limit(120s)
+  with_server(() => {
+    ann = add_account("ann")
+    draft = copy_of(ann, upload(ann))
+    _ = tasks.map_index(22, at => {
+      if at == 0 { return hold_copy_for_a_minute() }
+      wait(100ms * at)
+      if at == 21 { expect admin().post("/accounts/2/token", "").status() == 201 }
+      _ = post_copy(ann, draft)
+    })
+  })
+}
+
 test "an original isn't deleted while it's being copied" {
   with_server(() => {
     (ann, bo) = (add_account("ann"), add_account("bo"))
