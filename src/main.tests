@@ -536,17 +536,31 @@ fn hold_copy_for_a_minute() {
   }
 }
 
-test "one modeler's slow requests don't keep the admin from ending their token" {
+test "however many slow requests one account sends, others are answered at once" {
   set_time_limit(120s)
   with_server(() => {
-    ann = add_account("ann")
-    draft = copy_of(ann, upload(ann))
-    _ = tasks.map_index(22, at => {
-      if at == 0 { return hold_copy_for_a_minute() }
+    (ann, bo) = (add_account("ann"), add_account("bo"))
+    (draft, bos) = (copy_of(ann, upload(ann)), upload(bo))
+    (slow, count) = (each(Write.add_copy, Write.try_merge), each(12, 13, 40))
+    statuses = tasks.map_index(count + 2, at => {
       wait(100ms * at)
-      if at == 21 { expect admin().post("/accounts/2/token", "").status() == 201 }
-      _ = post_copy(ann, draft)
+      if at == 0 {
+        hold_copy_for_a_minute()
+      } else if at <= count {
+        return send_write(slow, ann, ann, draft).status()
+      } else {
+        asked_at = Clock.now()
+        expect bo.get(bos).status() == 200 and post_copy(bo, bos).status() == 201
+        expect admin().post("/accounts/2/token", "").status() == 201
+        expect Clock.now() - asked_at < 2s
+      }
+
+      0
     })
+
+    // Twelve may wait, and any more are told to try again.
+    expect statuses[1..13].all(status => status == if slow == :add_copy { 201 } else { 409 })
+    expect statuses[13..count + 1].all(status => status == 429)
   })
 }
 
