@@ -47,6 +47,8 @@
 - An upload can't be deleted while it has copies. Deleting a copy deletes its history. Not even an
   admin may change or delete someone else's network.
 - A new token ends the last at once, but a request that's already running goes on to its end.
+- An account may have 12 requests open at once, and another gets 429. A body has to arrive within 10
+  minutes.
 - A modeler may keep 1,000 networks. A copy's history keeps refusals until it has 10,000, or they
   take 256 MiB once compressed. After that a refused merge gets 409 `history_full`, without its
   obstacles.

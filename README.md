@@ -13,7 +13,8 @@ Postgres 14 or later has to be installed. This serves it on a development databa
     stet run
 
 `stet release` builds it for the database that `DATABASE_URL` names. `HOST` and `PORT` say where it
-listens, and `HOSTS` lists the names that it answers to.
+listens, and `HOSTS` lists the names that it answers to. Keep `SQL_POOL` at 16 or more, or one
+account can hold every connection.
 
 In a shell with the same `ADMIN_TOKEN`, upload [the sample](examples/polder.json) and copy it:
 

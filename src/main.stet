@@ -76,7 +76,12 @@ fn main() {
     fail config.invalid("ADMIN_TOKEN", "it's under 16 bytes, so it could be guessed")
   }
 
-  http_config = http.Config { max_body: 65_536, staff_role: Int(Role.admin) }
+  http_config = http.Config {
+    max_body: 65_536,
+    staff_role: Int(Role.admin),
+    calls_per_tenant: 12,  // Transactions share 14 connections, so one account can't hold them all.
+    body_timeout: 10m,     // Or a token that has since been ended could use up its account's calls.
+  }
 
   // Check the settings first, since a migration can't be undone.
   http_config.validate(host)

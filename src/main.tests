@@ -564,6 +564,23 @@ test "however many slow requests one account sends, others are answered at once"
   })
 }
 
+test "bodies that an old token trickles in don't shut its account out for good" {
+  with_server(() => {
+    thief = add_account("ann").with_slow_body(1h).with_timeout(2h)
+    _ = tasks.map_index(13, at => {
+      if at < 12 {
+        expect thief.post("/networks", polder_upload).status() == 408
+        return
+      }
+
+      wait(1m)
+      ann = with_token("ann", admin().post("/accounts/2/token", "").text_at("token"))
+      wait(10m)
+      expect ann.get("/networks").status() == 200
+    })
+  })
+}
+
 test "an original isn't deleted while it's being copied" {
   with_server(() => {
     (ann, bo) = (add_account("ann"), add_account("bo"))
