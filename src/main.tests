@@ -46,6 +46,13 @@ test "only an admin hands out tokens, and a new token ends the last one" {
   })
 }
 
+test "the first admin isn't told that a new token has ended ADMIN_TOKEN" {
+  with_server(() => {
+    reply = admin().post("/accounts/1/token", "")
+    expect reply.status() != 201 or admin().get("/networks").status() == 401
+  })
+}
+
 // Returns the network's path.
 fn upload(modeler: TestClient, body: Str = polder_upload) -> Text {
   "/networks/{modeler.post("/networks", body).int_at("id")}"
