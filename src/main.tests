@@ -46,10 +46,33 @@ test "only an admin hands out tokens, and a new token ends the last one" {
   })
 }
 
-test "the first admin isn't told that a new token has ended ADMIN_TOKEN" {
+test "an account always has exactly one token that works" {
   with_server(() => {
-    reply = admin().post("/accounts/1/token", "")
-    expect reply.status() != 201 or admin().get("/networks").status() == 401
+    boss = add_account("boss", :admin)
+    (id, first) = match each(none, some(Role.reviewer), some(Role.modeler), some(Role.admin)) {
+      none => (1, admin())
+      some(role) => (3, add_account("ann", role))
+    }
+
+    var holders: List<TestClient> = [first]
+    for _ in 0..2 {
+      reply = boss.post("/accounts/{id}/token", "")
+      expect reply.status() == if id == 1 { 409 } else { 201 }
+      if id != 1 { holders.push(with_token("next", reply.text_at("token"))) }
+      for at, holder in holders {
+        expect holder.get("/networks").status() == if at == holders.size - 1 { 200 } else { 401 }
+      }
+    }
+  })
+}
+
+const second_admin_token: Sql = "update account set token_hash = sha256('second')"
+
+test "a second token that the first admin was once given no longer works" {
+  test_db.run(main, database.Migrations.steps[..8], inserts: [second_admin_token], () => {
+    expect with_token("admin", "second").get("/networks").status() == 401
+    expect admin().get("/networks").status() == 200
+    expect_refused("a value is invalid", ["update account set token_hash = sha256('third')"])
   })
 }
 
