@@ -52,7 +52,7 @@ A `reviewer` may read, a `modeler` may also write, and an `admin` may also manag
 | `GET /networks/:id/trace` | Lists each basin with the ids of its originals |
 | `GET /networks/:id/trace/:basin` | Gives one basin, its originals in full, and the merges that made it |
 | `POST /accounts` | Adds `{name, role}` |
-| `POST /accounts/:id/token` | Gives the account a new bearer token, which ends its last |
+| `POST /accounts/:id/token` | Gives the account a new bearer token, which ends its last. For account 1, change `ADMIN_TOKEN` instead |
 | `GET /healthz` | Says whether the server is up |
 
 A list takes `limit` (up to 100), and `after`, which is the last page's `next`. A page of the

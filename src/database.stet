@@ -311,5 +311,14 @@ pub Migrations is db.Schema {
         """,
     ),
     db.step("drop_token_key", "alter table account drop constraint account_token_hash_key"),
+
+    // The first admin's token is ADMIN_TOKEN, and changing that wouldn't end a stored one.
+    db.step(
+      "first_admin_has_no_stored_token",
+      """
+        update account set token_hash = null where id = 1;
+        alter table account add check (id <> 1 or token_hash is null)
+        """,
+    ),
   ]
 }
