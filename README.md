@@ -114,6 +114,8 @@ Of every route, including any that's added later:
 - Only the merge route replaces basins. It loads the basins that the request names, from the locked
   network, checks that the new id is unused, and saves the merge's result in place of those same
   basins. The entry that it records and returns has that merge's outcome, removed links and obstacles.
+- The only other route that writes a history is the one that makes a copy, which takes its source's,
+  once.
 
 The proofs stop at the SQL. They show which of the program's functions are called, in what order and
 with what, and not which rows a statement reads, locks or writes. They say nothing about a request

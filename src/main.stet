@@ -48,9 +48,10 @@ claim before store.insert(_, to, model) inside db.change {
     }
 }
 
-// This handler's own claims say what it may save.
+// These handlers' own claims say what they may save.
 claim never uses store.replace_part except [merges.merge_basins]
 claim never uses history.record except [merges.merge_basins]
+claim never uses history.copy_all except [networks.copy_network]
 
 // An upload's size is all that limits a model, and any of these routes may handle the whole of one.
 const whole_models = http.Options { max_body: 16 << 20, memory: 1 << 30, cpu: 10s, time_limit: 5m }

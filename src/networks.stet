@@ -55,6 +55,8 @@ fn copy_network(modeler: Modeler, edit tx: Tx, id: Id<Networks>, new: NewCopy) -
     }
   }
 
+  claim history.copy_all.calls.size <= 1
+
   source = access.lock_to_copy(modeler, edit tx, id)
   rows = access.readable(modeler.caller, id)
   model = store.load(edit tx, rows)
