@@ -50,6 +50,14 @@ def copy_of(network):
     return f"/networks/{call(201, 'POST', network + '/copies', {'name': 'Coarse'})['id']}"
 
 
+def history(network):
+    after = ""
+    while after is not None:
+        page = call(200, "GET", f"{network}/merges?after={after}")
+        yield from page["items"]
+        after = page.get("next")
+
+
 @contextlib.contextmanager
 def running():
     server = subprocess.Popen([os.environ["PROGRAM"]], env={**os.environ, "ADMIN_TOKEN": TOKEN})
@@ -92,7 +100,7 @@ def merge_all_but_last(model):
     assert after["total_area"] == before["total_area"]
     assert after["total_storage"] == before["total_storage"]
     assert len(call(200, "GET", draft + "/trace/all")["originals"]) == len(ids) - 1
-    assert len(call(200, "GET", draft + "/merges")["items"]) == small_merges + 2
+    assert len(list(history(draft))) == small_merges + 2
     call(204, "DELETE", draft)
     call(204, "DELETE", original)
 
