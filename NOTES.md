@@ -14,6 +14,15 @@
 - **How is different rain on merged basins combined?** It isn't averaged, which would round. Each
   series keeps the area that it falls on, and moves to the new basin.
 - **Who may see a network?** Taken as one team: everyone with an account may read every network.
+- **What should a refusal do once a copy's history is full?** It gets `history_full`, so nobody sees
+  its barriers, which is an exception to rule 3. A copy of that copy starts out full too. The
+  alternative is to drop the oldest refusals.
+- **How much may one modeler store?** Taken as 1,000 networks of any size. With the largest models
+  and histories that's hundreds of gigabytes. The alternative is a quota in bytes for each account.
+- **May an admin act as a modeler?** An admin is given each new token, so they can, and the history
+  then names the modeler. The alternative is for people to set their own credentials.
+- **Can a pump or a channel be a "protected structure"?** Taken as no, since the spec's rule only
+  names barriers. So a pump between two merged basins is always removed.
 
 ## Rules that must always hold
 
@@ -43,7 +52,8 @@
 - A model has at most 10^12 m² of land, and 10^12 m³ of storage at any level. A level is within
   10,000 m of zero, a capacity is at most 10^6 m³/s, a step's rain is at most 100,000 mm, and a
   scenario has at most 10^6 steps of at most 10^6 minutes.
-- A downloaded model's lists are sorted by id, and its rainfall by scenario and basin.
+- A downloaded model's lists are sorted by id, and its rainfall by scenario and basin. Its
+  numbers have all their decimals, so a large one can be over the 16 MiB that may be uploaded.
 - An upload can't be deleted while it has copies. Deleting a copy deletes its history. Not even an
   admin may change or delete someone else's network.
 - A new token ends the last at once, but a request that's already running goes on to its end.

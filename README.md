@@ -56,9 +56,11 @@ A `reviewer` may read, a `modeler` may also write, and an `admin` may also manag
 | `GET /healthz` | Says whether the server is up |
 
 A list takes `limit` (up to 100), and `after`, which is the last page's `next`. A page of the
-history has fewer entries if they're large, so go on until there's no `next`. A write other than a
-new token can be retried safely under an `Idempotency-Key` header. An error has an `error`, and may
-have a `code` and a `field`.
+history has fewer entries if they're large, so go on until there's no `next`. An error has an
+`error`, and may have a `code` and a `field`.
+
+A write other than a new token can be retried safely under an `Idempotency-Key` header. The retry
+gets the first reply, or 409 `already_done` if that was over 1 MiB or its network has been deleted.
 
 A merge gets 201 with its `removed_links`, or 409 `merge_refused` with all of its `obstacles`:
 `protected_barriers`, the `target_levels` if they differ, and the basins that are `unreachable` from
@@ -114,8 +116,8 @@ Of every route, including any that's added later:
 - Only the merge route replaces basins. It loads the basins that the request names, from the locked
   network, checks that the new id is unused, and saves the merge's result in place of those same
   basins. The entry that it records and returns has that merge's outcome, removed links and obstacles.
-- The only other route that writes a history is the one that makes a copy, which takes its source's,
-  once.
+- The only other route that adds to a history is the one that makes a copy, which takes its
+  source's, once.
 
 The proofs stop at the SQL. They show which of the program's functions are called, in what order and
 with what, and not which rows a statement reads, locks or writes. They say nothing about a request
@@ -144,8 +146,9 @@ gauge or rain is on, a pump's direction, or whether a merge was allowed.
 - Reading a request, the limits on single values, and the field that an error names.
 - The JSON of each reply, the summary, listing the history, and the merges that a trace lists.
 - Signing in, roles, who owns a network, deleting one, and the quotas.
+- That writes take turns, and that one account's requests don't hold up another's.
 
 The tests compare the server's merges, refusals, models, history and traces with a plain model of the
 rules. They race writes with each other, start reads at every stage of a merge or a delete, crash the
 server during a merge, send the database writes that it has to refuse, and run models of the largest
-size.
+size. One script times each route on databases with different pasts. The scripts need `psql`.
