@@ -2,27 +2,9 @@
 
 ## Open questions about the spec
 
-- **May basins list different water levels?** Taken as no. A network lists its levels once, and
-  every basin gives its storage at each. Tables with different levels could only be added by
-  interpolating and rounding, and the spec asks for totals that stay exactly the same.
-- **What happens to a pump or an unprotected barrier between two merged basins?** The spec only
-  says that channels are removed, but it speaks of "surviving" pumps. So these are removed too.
-- **Which links connect basins?** Taken as any link, in either direction, between two of the chosen
-  basins. A path through a basin that wasn't chosen doesn't count.
-- **Does a way around a protected barrier allow the merge?** Taken as no, since the barrier would
-  end up inside the new basin.
-- **How is different rain on merged basins combined?** It isn't averaged, which would round. Each
-  series keeps the area that it falls on, and moves to the new basin.
-- **Who may see a network?** Taken as one team: everyone with an account may read every network.
 - **What should a refusal do once a copy's history is full?** It gets `history_full`, so nobody sees
   its barriers, which is an exception to rule 3. A copy of that copy starts out full too. The
   alternative is to drop the oldest refusals.
-- **How much may one modeler store?** Taken as 1,000 networks of any size. With the largest models
-  and histories that's hundreds of gigabytes. The alternative is a quota in bytes for each account.
-- **May an admin act as a modeler?** An admin is given each new token, so they can, and the history
-  then names the modeler. The alternative is for people to set their own credentials.
-- **Can a pump or a channel be a "protected structure"?** Taken as no, since the spec's rule only
-  names barriers. So a pump between two merged basins is always removed.
 
 ## Rules that must always hold
 
@@ -40,6 +22,10 @@
 
 - An id in a model has 1 to 64 ASCII letters, digits, dots, dashes and underscores, and doesn't
   start with a dot. Case matters. It's unique within its list.
+- A network has one list of levels, and every basin gives its storage at each.
+- Any link between two chosen basins connects them, in either direction. A path through a basin
+  that wasn't chosen doesn't, and a way around a protected barrier doesn't allow a merge.
+- Rain is never averaged. Each series keeps the area that it falls on, and moves to the new basin.
 - A merge takes two or more basins. The new basin's id can't be one that the network has, or had
   before a merge, so that the history is never ambiguous.
 - A merge that names an unknown basin or a used id isn't kept in the history.
@@ -47,7 +33,8 @@
 - A refusal shows a barrier with the basins that it joined at that time.
 - A link joins two different basins, so outside water has to be modeled as a basin. Links that end
   up between the same two basins stay separate.
-- Only a barrier can be protected, and each barrier has to say whether it is.
+- Only a barrier can be protected, and each barrier has to say whether it is. A pump or an
+  unprotected barrier inside a merge is removed, as a channel is.
 - Storage can't fall as the level rises. A scenario's rain can't cover more land than a basin has.
 - A model has at most 10^12 m² of land, and 10^12 m³ of storage at any level. A level is within
   10,000 m of zero, a capacity is at most 10^6 m³/s, a step's rain is at most 100,000 mm, and a
@@ -56,9 +43,10 @@
   numbers have all their decimals, so a large one can be over the 16 MiB that may be uploaded.
 - An upload can't be deleted while it has copies. Deleting a copy deletes its history. Not even an
   admin may change or delete someone else's network.
+- Everyone with an account reads everything. An admin sees each new token, so can act as its owner.
 - A new token ends the last at once, but a request that's already running goes on to its end.
 - An account may have 12 requests open at once, and another gets 429. A body has to arrive within 10
   minutes.
-- A modeler may keep 1,000 networks. A copy's history keeps refusals until it has 10,000, or they
-  take 256 MiB once compressed. After that a refused merge gets 409 `history_full`, without its
-  obstacles.
+- A modeler may keep 1,000 networks. There's no quota in bytes for an account.
+- A copy's history keeps refusals until it has 10,000, or they take 256 MiB once compressed. After
+  that a refused merge gets 409 `history_full`, without its obstacles.
