@@ -268,20 +268,23 @@ test "a reviewer sees which protected barrier prevented a merge, even after a re
   })
 }
 
-test "when a copy's history has no room for refusals, merges are still made" {
+// Tries a merge, and then adds what sending it again would, which is much quicker.
+fn refuse_often(modeler: TestClient, network: Str, basins: [Text], times: Int) {
+  repeat_refusal(times - 1, post_merge(modeler, network, basins).int_at("id"))
+}
+
+test "a full history still shows the barrier that was in the way, and merges are still made" {
   with_server(() => {
     ann = add_account("ann")
     draft = copy_of(ann, upload(ann))
-    with db.Pool = db.new_pool(), db.Db = test_db.of_scene() {
-      _ = db.execute("""
-        insert into merge_attempt
-          (network_id, outcome, new_basin, basins, removed_links, obstacles, modeler_id)
-        select 2, 'refused', 'x', array['a', 'b'], '[]', '\{}', 2 from generate_series(1, 9999)
-        """)
-    }
+    refuse_often(ann, draft, ["north", "river"], 10_000)
 
-    expect post_merge(ann, draft, ["south", "town"]).text_at("code") == "merge_refused"
-    expect post_merge(ann, draft, ["south", "town"]).text_at("code") == "history_full"
+    reply = post_merge(ann, draft, ["south", "town"])
+    expect reply.status() == 409 and reply.text_at("code") == "merge_refused"
+    expect reply.json_at("obstacles.protected_barriers")
+      == `[{"id":"dike","kind":"barrier","from":"south","to":"town","protected":true}]`
+    expect ann.get("{draft}/merges?basin=town").json_at("items.0.obstacles")
+      == reply.json_at("obstacles")
     expect post_merge(ann, draft, ["south", "north"]).status() == 201
   })
 }
@@ -298,14 +301,13 @@ fn add_refusal(name: Str, basin_count: Int) {
   }
 }
 
-// Repeats the first entry of the history.
-fn repeat_refusal(times: Int) {
+fn repeat_refusal(times: Int, entry_id: Int = 1) {
   with db.Pool = db.new_pool(), db.Db = test_db.of_scene() {
     _ = db.execute("""
       insert into merge_attempt
         (network_id, outcome, new_basin, basins, removed_links, obstacles, modeler_id)
       select network_id, outcome, new_basin, basins, removed_links, obstacles, modeler_id
-      from merge_attempt, generate_series(1, {times}::int) where id = 1
+      from merge_attempt, generate_series(1, {times}::int) where id = {entry_id}
       """)
   }
 }
