@@ -712,7 +712,7 @@ fn compare_with_plain(links: LinkPlans, odd_one: Spot?, actions: Actions) {
   with_server(() => {
     (ann, uploaded) = (add_account("ann"), plain.small_model(links, odd_one))
     original = upload(ann, json.object().put("name", "Small").put("model", uploaded).finish())
-    var draft = copy_of(ann, original), expected = Plain(uploaded), reports = List<Report>()
+    var draft = copy_of(ann, original), expected = Plain(uploaded)
     for at, action in actions {
       spots: List<Int> = match action {
         :join(spot) => [spot, (spot + 1) % 6]
@@ -729,10 +729,9 @@ fn compare_with_plain(links: LinkPlans, odd_one: Spot?, actions: Actions) {
       expect reply.status() == if report.outcome == "merged" { 201 } else { 409 }
       expect json.decode<Report>(reply.body) == report
       expect model_of(ann, draft) == expected.model()
-      reports.push(report)
     }
 
-    expect json.decode<List<Report>>(ann.get("{draft}/merges").json_at("items")) == reports
+    expect json.decode<List<Report>>(ann.get("{draft}/merges").json_at("items")) == expected.history
     expect validate(model_of(ann, draft)) succeeds  // So a download can be uploaded again.
 
     trace = ann.get("{draft}/trace")
@@ -751,6 +750,79 @@ fn compare_with_plain(links: LinkPlans, odd_one: Spot?, actions: Actions) {
 
     expect model_of(ann, original) == uploaded
   })
+}
+
+// Each entry's `new_basin`, oldest first. A full history would take a hundred pages to read.
+fn names_in_history(network: Str) -> List<Text> {
+  with db.Pool = db.new_pool(), db.Db = test_db.of_scene() {
+    db.all<Text>(
+      "select new_basin from merge_attempt where '/networks/' || network_id = {network} order by id"
+    )
+  }
+}
+
+// Groups of the polder's originals, by what's in their way at first.
+table Group       | originals: Str {
+  allowed         | "north south"
+  dike            | "south town"
+  levels          | "north river"
+  dike_and_levels | "south town river"
+  cut_off         | "north town"
+}
+
+type Turn = try_group(Group) | switch_to_copy
+type Turns = List<Turn> where it.size <= 6
+type Room = Int where 0 <= it <= 2
+
+// Between the two lists of turns, one refusal is repeated until the history has just that room.
+fn compare_full_history(before: Turns, fills_with_dike: Bool, room: Room, after: Turns) {
+  with_server(() => {
+    var draft = copy_of(admin(), upload(admin())), expected = Plain(polder())
+    filler = Turn.try_group(if fills_with_dike { :dike } else { :levels })
+    for at, turn in before + [filler] + after {
+      if turn is :try_group(tried) {
+        group = Set.of(tried.originals.words().map(id => copy expected.homes[id])).keys()
+        if group.size < 2 { continue }
+        reply = post_merge(admin(), draft, group, "m{at}")
+        report = expected.merge(group, "m{at}")
+        expect json.try_decode<Report>(reply.body) == report
+        if at == before.size {
+          times = 10_000 - room - expected.history.count(entry => entry.outcome == "refused")
+          repeat_refusal(times, reply.int_at("id"))
+          expected.history.grow_by(times, report)
+        }
+      } else {
+        draft = copy_of(admin(), draft)
+      }
+
+      expect names_in_history(draft) == expected.history.map(entry => "{entry.new_basin}")
+    }
+
+    expect admin().get(draft).int_at("dropped_refusals") == expected.dropped_refusals
+  })
+}
+
+test "a full history agrees with a plain model" (
+  before: Turns,
+  fills_with_dike: Bool,
+  room: Room,
+  after: Turns,
+) {
+  set_time_limit(120s)
+  compare_full_history(before, fills_with_dike, room, after)
+}
+
+test "a full history agrees with a plain model on each kind of refusal" {
+  turns: Turns = [
+    :try_group(:dike_and_levels),
+    :try_group(:cut_off),
+    :switch_to_copy,
+    :try_group(:allowed),
+    :try_group(:levels),
+    :try_group(:dike),
+  ]
+
+  compare_full_history(turns, each(false, true), 0, turns)
 }
 
 // ## What the database refuses, whichever route sends it

@@ -47,6 +47,8 @@ pub data Plain {
   upload: Model,
   homes: Map<Code, Code>,
   merges: List<(Code, Report)> = [],  // Each that was made, with one of the originals in it.
+  history: List<Report> = [],
+  dropped_refusals: Int = 0,
 }
 
 pub fn Plain.new(upload: Model) -> Plain {
@@ -100,7 +102,10 @@ pub data Report is Json {
 pub fn Plain.merge(edit self, group: [Code], into: Code) -> Report {
   (obstacles, removed_links) = (@obstacles(group), @links_inside(group))
   if obstacles != Obstacles {} {
-    return Report { outcome: "refused", new_basin: into, basins: group, obstacles }
+    refusal = Report { outcome: "refused", new_basin: into, basins: group, obstacles }
+    @make_room_for_refusal()
+    @history.push(refusal)
+    return refusal
   }
 
   for basin in @upload.basins {
@@ -109,7 +114,18 @@ pub fn Plain.merge(edit self, group: [Code], into: Code) -> Report {
 
   report = Report { outcome: "merged", new_basin: into, basins: group, removed_links }
   @merges.push((copy @originals(into)[0].id, report))
+  @history.push(report)
   report
+}
+
+// These models are too small for their refusals to reach the limit in bytes.
+fn Plain.make_room_for_refusal(edit self) {
+  if @history.count(entry => entry.outcome == "refused") < 10_000 { return }
+  oldest = @history.find_where(entry => entry.outcome == "refused") else panic("there are many")
+  oldest_without_barrier =
+    @history.find_where(entry => entry.obstacles?.protected_barriers == some([]))
+  _ = @history.remove(oldest_without_barrier else oldest)
+  @dropped_refusals += 1
 }
 
 pub fn Plain.merges_into(self, home: Code) -> List<Report> {
