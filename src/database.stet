@@ -320,5 +320,33 @@ pub Migrations is db.Schema {
         alter table account add check (id <> 1 or token_hash is null)
         """,
     ),
+
+    // A history's obstacles can unpack to gigabytes, which is too much to search at each refusal.
+    // So an entry notes whether it names a protected barrier. A generated column would rewrite the
+    // table, and would search them all again at each copy.
+    db.step(
+      "add_names_barrier",
+      """
+        alter table merge_attempt add column names_barrier boolean;
+
+        create function note_barrier() returns trigger language plpgsql as $note$
+        begin
+          new.names_barrier := new.obstacles -> 'protected_barriers' -> 0 is not null;
+          return new;
+        end
+        $note$;
+
+        create trigger note_barrier before insert or update on merge_attempt
+        for each row when (new.names_barrier is null) execute function note_barrier()
+        """,
+    ),
+    db.step(
+      "fill_names_barrier_by_trigger",
+      """
+        update merge_attempt set names_barrier = null
+        where id in (select id from merge_attempt where names_barrier is null limit 1000)
+        """,
+    ).repeat_until_done(),
+    db.step("require_names_barrier", "alter table merge_attempt alter names_barrier set not null"),
   ]
 }

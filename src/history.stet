@@ -82,8 +82,9 @@ pub fn page(edit tx: Tx, entries: sql.Rows<Merges>, wanted: db.PageRequest) -> P
 pub fn copy_all(edit tx: Tx, from: Readable, to: Writable) {
   tx.execute("""
     insert into {to.merges}
-      (outcome, new_basin, basins, removed_links, obstacles, modeler_id, created_at)
-    select outcome, new_basin, basins, removed_links, obstacles, modeler_id, created_at
+      (outcome, new_basin, basins, removed_links, obstacles, names_barrier, modeler_id, created_at)
+    select
+      outcome, new_basin, basins, removed_links, obstacles, names_barrier, modeler_id, created_at
     from {from.merges} order by id
     """)
 }

@@ -1013,3 +1013,21 @@ test "a copy from before totals were kept can still be merged, and is checked" {
     expect_refused("copy_has_totals_of_upload", ["update basin set area = 8 where id = 'new'"])
   })
 }
+
+// The first and the last of these 10,000 name a barrier.
+const old_refusals: Sql = """
+  insert into merge_attempt
+    (network_id, outcome, new_basin, basins, removed_links, obstacles, modeler_id)
+  select 2, 'refused', 'r' || n, array['ab', 'c'], '[]', jsonb_build_object(
+    'protected_barriers', case when n not in (1, 10000) then '[]'::jsonb else
+      '[\{"id":"dike","kind":"barrier","from":"ab","to":"c","protected":true}]' end), 1
+  from generate_series(1, 10000) as n
+  """
+
+test "a history from before refusals were dropped knows which of them name a barrier" {
+  test_db.run(main, database.Migrations.steps[..8], inserts: [old_copy, old_refusals], () => {
+    _ = copy_of(admin(), "/networks/2")
+    named = test_db.rows("select new_basin from merge_attempt where names_barrier order by id")
+    expect named.map(row => row[0] else "null") == ["r1", "r10000", "r1", "r10000"]
+  })
+}
