@@ -2,21 +2,20 @@
 
 ## Open questions about the spec
 
-- **What should a refusal do once a copy's history is full?** It gets `history_full`, so nobody sees
-  its barriers, which is an exception to rule 3. A copy of that copy starts out full too. The
-  alternative is to drop the oldest refusals.
+None.
 
 ## Rules that must always hold
 
 1. A merge never changes the total land area, or the total storage at any listed water level.
 2. Only connected basins with the same target water level are merged.
-3. Basins are never merged across a protected barrier, and a reviewer can see which one was in the
-   way.
+3. Basins are never merged across a protected barrier. Every refusal tells the modeler all that was
+   in the way. Reviewers can see it too, unless it has since been dropped and counted.
 4. A link is only removed if both its ends were merged. Every other keeps its direction, and a pump
    its capacity.
 5. No gauge and no rain is lost, or left on a basin that's gone.
 6. Every original basin can be traced to exactly one basin of a copy.
 7. An uploaded network never changes, and only a copy's owner changes that copy.
+8. Dropping refusals changes no model, no trace, no merge that was made, and no other network.
 
 ## Other rules
 
@@ -48,5 +47,8 @@
 - An account may have 12 requests open at once, and another gets 429. A body has to arrive within 10
   minutes.
 - A modeler may keep 1,000 networks. There's no quota in bytes for an account.
-- A copy's history keeps refusals until it has 10,000, or they take 256 MiB once compressed. After
-  that a refused merge gets 409 `history_full`, without its obstacles.
+- A copy's history keeps 10,000 refusals, of 256 MiB in all once compressed. When a new refusal takes
+  it over either limit, earlier ones are dropped until it's within both. Those that name no protected
+  barrier go first, oldest first, and then the others, oldest first. The new one is never dropped.
+- `dropped_refusals` is 0 for an upload. A new copy starts with its source's number.
+- A page's `next` still works after the entry that it follows has been dropped.

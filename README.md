@@ -43,7 +43,7 @@ A `reviewer` may read, a `modeler` may also write, and an `admin` may also manag
 |-|-|
 | `POST /networks` | Uploads `{name, model}`, of up to 16 MiB |
 | `GET /networks` | Lists the networks. A copy's `original_id` names its upload |
-| `GET /networks/:id` | Gives its counts, its total area, and its total storage at each level |
+| `GET /networks/:id` | Gives its counts, its total area, its total storage at each level, and `dropped_refusals` |
 | `GET /networks/:id/model` | Gives its model, in the form that's uploaded |
 | `POST /networks/:id/copies` | Makes a copy of your own, from `{name}` |
 | `DELETE /networks/:id` | Deletes a network of your own |
@@ -64,7 +64,8 @@ gets the first reply, or 409 `already_done` if that was over 1 MiB or its networ
 
 A merge gets 201 with its `removed_links`, or 409 `merge_refused` with all of its `obstacles`:
 `protected_barriers`, the `target_levels` if they differ, and the basins that are `unreachable` from
-the first one listed. Either way it's kept in the copy's history.
+the first one listed. Either way it's added to the copy's history. A full history drops earlier
+refusals to make room, and `dropped_refusals` says how many it has lost.
 
 ## The model
 

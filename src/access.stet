@@ -219,6 +219,7 @@ pub fn readable(_: SignedIn<Text>, id: Id<Networks>) -> Readable {
 }
 
 pub data Writable {
+  network: sql.Writable<Networks, sql.Everyone>,
   basins: sql.Writable<Basins>,
   links: sql.Writable<Links>,
   gauges: sql.Writable<Gauges>,
@@ -232,6 +233,7 @@ pub fn writable(modeler: Modeler, id: Id<Networks>) -> Writable {
   tables.any_owner_references<Merges>()
   own = own_networks(modeler).as_parents()
   Writable {
+    network: own_networks(modeler).where("id = {id}"),
     basins: Basins.under(own).writable().under_parent(id),
     links: Links.under(own).writable().under_parent(id),
     gauges: Gauges.under(own).writable().under_parent(id),

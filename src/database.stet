@@ -348,5 +348,9 @@ pub Migrations is db.Schema {
         """,
     ).repeat_until_done(),
     db.step("require_names_barrier", "alter table merge_attempt alter names_barrier set not null"),
+    db.step(
+      "add_dropped_refusals",
+      "alter table network add column dropped_refusals bigint not null default 0",
+    ),
   ]
 }

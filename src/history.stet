@@ -1,5 +1,4 @@
 // The record of each merge that was made or refused.
-import error
 import format
 import json { Json }
 import sql { Row }
@@ -10,9 +9,8 @@ import ./access { Merges, Readable, Writable }
 import ./lineage { Lineage, Step }
 import ./model { Code, Link }
 import ./obstacles { Obstacles }
+import ./retention { Refusal }
 
-const max_refusals_per_network = 10_000
-const max_refusal_bytes_per_network = 256 << 20
 const max_page_bytes = 1 << 20
 
 // An entry's size once Postgres has compressed it, which it knows without reading the entry.
@@ -40,27 +38,43 @@ pub data Entry is Json, Row { id: Id<Merges>, attempt: format.Flat<Attempt>, cre
 // An attempt is all in the entry's own row.
 pub Entry is row_ids.Searchable { skip attempt }
 
-data Usage is Row { entries: Int, bytes: Int }
-
 pub fn record(edit tx: Tx, rows: Writable, attempt: Attempt) -> Entry {
-  // Only refusals need a quota, since each merge uses up a basin.
-  if attempt.outcome == :refused {
-    used = row.required(tx.one<Usage>("""
-      select count(*) as entries, coalesce(sum({stored_bytes}), 0) as bytes
-      from {rows.merges} where outcome = 'refused'
-      """))
-    if used.entries >= max_refusals_per_network or used.bytes >= max_refusal_bytes_per_network {
-      fail error.conflict("the merge was refused, and the history is full", code: "history_full")
-    }
-  }
-
-  row.required(tx.execute_one<Entry>("""
+  entry = row.required(tx.execute_one<Entry>("""
     insert into {rows.merges} (outcome, new_basin, basins, removed_links, obstacles, modeler_id)
     values (
       {attempt.outcome}, {attempt.new_basin}, {attempt.basins}::text[], {attempt.removed_links},
       {attempt.obstacles}, {attempt.modeler_id})
     returning *
     """))
+
+  // Only refusals need a quota, since each merge uses up a basin.
+  if attempt.outcome == :refused { drop_refusals_before(edit tx, rows, entry.id) }
+  entry
+}
+
+data Usage is Row { entries: Int, bytes: Int }
+
+// Drops and counts earlier refusals, if the new one has taken the history over its limits.
+fn drop_refusals_before(edit tx: Tx, rows: Writable, new: Id<Merges>) {
+  refusals = rows.merges.where("outcome = 'refused'")
+  used = row.required(tx.one<Usage>("""
+    select count(*) as entries, coalesce(sum({stored_bytes}), 0) as bytes from {refusals}
+    """))
+  if retention.is_within_limits(used.entries, used.bytes) { return }
+
+  earlier = tx.all<Refusal>(
+    "select id, names_barrier, {stored_bytes} as bytes from {refusals} where id <> {new}"
+  )
+  new_bytes = used.bytes - earlier.sum(refusal => Int(refusal.bytes))
+  ids = retention.make_room(earlier, new_bytes).dropped.map(refusal => refusal.id)
+
+  // A history has too few refusals to need `store.among`.
+  count = tx.execute_and_count("delete from {refusals} where id = any({ids})")
+  tx.must_change("update {rows.network} set dropped_refusals = dropped_refusals + {count}")
+}
+
+pub fn dropped_refusals(edit tx: Tx, rows: Readable) -> Int {
+  row.required(tx.one<Int>("select dropped_refusals from {rows.network}"))
 }
 
 data Weight is Row { id: Int, bytes: Int }
@@ -87,6 +101,9 @@ pub fn copy_all(edit tx: Tx, from: Readable, to: Writable) {
       outcome, new_basin, basins, removed_links, obstacles, names_barrier, modeler_id, created_at
     from {from.merges} order by id
     """)
+  tx.must_change(
+    "update {to.network} set dropped_refusals = (select dropped_refusals from {from.network})"
+  )
 }
 
 pub fn lineage(edit tx: Tx, rows: Readable) -> Lineage {

@@ -273,11 +273,27 @@ fn refuse_often(modeler: TestClient, network: Str, basins: [Text], times: Int) {
   repeat_refusal(times - 1, post_merge(modeler, network, basins).int_at("id"))
 }
 
+// The ids of a history's entries, oldest first.
+fn entry_ids(network: Str) -> List<Int> {
+  with db.Pool = db.new_pool(), db.Db = test_db.of_scene() {
+    db.all<Int>(
+      "select id from merge_attempt where '/networks/' || network_id = {network} order by id"
+    )
+  }
+}
+
+fn ids_from(first: Int, last: Int) -> List<Int> {
+  List.filled_by(last - first + 1, at => first + at)
+}
+
+fn dropped(network: Str) -> Int { admin().get(network).int_at("dropped_refusals") }
+
 test "a full history still shows the barrier that was in the way, and merges are still made" {
   with_server(() => {
     ann = add_account("ann")
     draft = copy_of(ann, upload(ann))
     refuse_often(ann, draft, ["north", "river"], 10_000)
+    expect dropped(draft) == 0
 
     reply = post_merge(ann, draft, ["south", "town"])
     expect reply.status() == 409 and reply.text_at("code") == "merge_refused"
@@ -285,7 +301,70 @@ test "a full history still shows the barrier that was in the way, and merges are
       == `[{"id":"dike","kind":"barrier","from":"south","to":"town","protected":true}]`
     expect ann.get("{draft}/merges?basin=town").json_at("items.0.obstacles")
       == reply.json_at("obstacles")
+    expect entry_ids(draft) == ids_from(2, 10_001) and dropped(draft) == 1
+    expect model_of(ann, draft) == polder()
+
     expect post_merge(ann, draft, ["south", "north"]).status() == 201
+    expect entry_ids(draft) == ids_from(2, 10_002) and dropped(draft) == 1
+  })
+}
+
+test "a new copy starts with its source's number of dropped refusals, and then counts its own" {
+  with_server(() => {
+    (ann, bo) = (add_account("ann"), add_account("bo"))
+    original = upload(ann)
+    first = copy_of(ann, original)
+    refuse_often(ann, first, ["north", "river"], 10_000)
+    _ = post_merge(ann, first, ["south", "town"], "last")
+
+    second = copy_of(bo, first)
+    expect names_in_history(second) == names_in_history(first) and dropped(second) == 1
+    expect post_merge(bo, second, ["north", "river"]).text_at("code") == "merge_refused"
+    expect dropped(second) == 2 and dropped(first) == 1 and dropped(original) == 0
+    expect entry_ids(first) == ids_from(2, 10_001)
+  })
+}
+
+test "a full history keeps its merges, its traces, and an old refusal that names a barrier" {
+  with_server(() => {
+    draft = copy_of(admin(), upload(admin()))
+    _ = post_merge(admin(), draft, ["north", "south"], "fields")
+    _ = post_merge(admin(), draft, ["fields", "town"])
+    before = admin().get("{draft}/trace/fields")
+    refuse_often(admin(), draft, ["fields", "river"], 9_999)
+    _ = post_merge(admin(), draft, ["fields", "river"])
+
+    expect entry_ids(draft) == ids_from(1, 2) + ids_from(4, 10_002) and dropped(draft) == 1
+    trace = admin().get("{draft}/trace/fields")
+    expect trace.body == before.body and trace.int_at("merges.0.id") == 1
+    expect [0, 1].map(at => trace.text_at("originals.{at}.id")) == ["north", "south"]
+  })
+}
+
+test "a refusal that names a barrier is only dropped if no other is left but the new one" {
+  with_server(() => {
+    draft = copy_of(admin(), upload(admin()))
+    refuse_often(admin(), draft, ["south", "town"], 10_000)
+    _ = post_merge(admin(), draft, ["north", "river"])
+    expect entry_ids(draft) == ids_from(2, 10_001)
+    _ = post_merge(admin(), draft, ["north", "river"])
+    expect entry_ids(draft) == ids_from(2, 10_000) + [10_002] and dropped(draft) == 2
+  })
+}
+
+test "a page's next outlasts its entry, and a retry adds and drops nothing" {
+  with_server(() => {
+    (ann, rex) = (add_account("ann"), add_account("rex", :reviewer))
+    draft = copy_of(ann, upload(ann))
+    refuse_often(ann, draft, ["north", "river"], 10_000)
+    next = rex.get("{draft}/merges?limit=1").text_at("next")
+    for key in ["a", "b", "b"] {
+      reply = post_merge(ann.with_header("idempotency-key", key), draft, ["north", "river"])
+      expect reply.text_at("code") == "merge_refused"
+    }
+
+    expect entry_ids(draft) == ids_from(3, 10_002) and dropped(draft) == 2
+    expect rex.get("{draft}/merges?after={next}").int_at("items.0.id") == 3
   })
 }
 
@@ -312,6 +391,16 @@ fn repeat_refusal(times: Int, entry_id: Int = 1) {
   }
 }
 
+fn stored_size(entry_id: Int) -> Int {
+  with db.Pool = db.new_pool(), db.Db = test_db.of_scene() {
+    db.one<Int>("""
+      select pg_column_size(basins) + pg_column_size(removed_links) + pg_column_size(obstacles)
+      from merge_attempt where id = {entry_id}
+      """)
+      else panic("there's such an entry")
+  }
+}
+
 test "refusals are kept until they take 256 MiB, wherever their bulk is, and merges go on" {
   set_time_limit(120s)
   with_server(() => {
@@ -328,10 +417,22 @@ test "refusals are kept until they take 256 MiB, wherever their bulk is, and mer
       ]) == "committed"
     }
 
-    repeat_refusal(253)
-    expect post_merge(admin(), draft, ["south", "town"]).text_at("code") == "merge_refused"
-    repeat_refusal(5)
-    expect post_merge(admin(), draft, ["south", "town"]).text_at("code") == "history_full"
+    // This leaves room for one more small refusal. An old history may also have some large ones too
+    // many, which all go at once.
+    _ = post_merge(admin(), draft, ["south", "town"])
+    (limit, large, small, extra) = (256 << 20, stored_size(1), stored_size(2), each(0, 3))
+    repeat_refusal(limit / large - 1 + extra)
+    repeat_refusal(limit % large / small - 2, 2)
+
+    for lost in [extra, extra + 1] {
+      reply = post_merge(admin(), draft, ["south", "town"])
+      expect reply.text_at("code") == "merge_refused" and dropped(draft) == lost
+
+      // The oldest go first, apart from entry 2, which names the dike.
+      gone = [1, 3, 4, 5].first_items(lost)
+      expect entry_ids(draft) == ids_from(1, reply.int_at("id")).filter(id => not gone.has(id))
+    }
+
     expect post_merge(admin(), draft, ["south", "north"]).status() == 201
 
     other = copy_of(admin(), original)
@@ -461,6 +562,26 @@ test "a copy that races with a merge has all of it or none" {
     second = "/networks/{replies[1].int_at("id")}"
     has_merge = bo.get("{second}/merges").int_at("items.size") == 1
     expect model_of(bo, second) == if has_merge { model_of(ann, draft) } else { polder() }
+  })
+}
+
+test "when refusals race with each other and a copy, each that's dropped is counted once" {
+  set_time_limit(120s)
+  with_server(() => {
+    (ann, bo) = (add_account("ann"), add_account("bo"))
+    draft = copy_of(ann, upload(ann))
+    refuse_often(ann, draft, ["north", "river"], 9_999)
+    replies = simulate(only: [], () => tasks.map_index(4, at => {
+      if at == 0 { post_copy(bo, draft) } else { post_merge(ann, draft, ["south", "town"], "r") }
+    }))
+
+    expect replies[1..].all(reply => reply.text_at("code") == "merge_refused")
+    expect names_in_history(draft) == List<Text>.filled(9_997, "new") + ["r", "r", "r"]
+    expect dropped(draft) == 2
+
+    second = "/networks/{replies[0].int_at("id")}"
+    names = names_in_history(second)
+    expect names.size <= 10_000 and names.count(name => name == "new") + dropped(second) == 9_999
   })
 }
 
@@ -798,7 +919,7 @@ fn compare_full_history(before: Turns, fills_with_dike: Bool, room: Room, after:
       expect names_in_history(draft) == expected.history.map(entry => "{entry.new_basin}")
     }
 
-    expect admin().get(draft).int_at("dropped_refusals") == expected.dropped_refusals
+    expect dropped(draft) == expected.dropped_refusals
   })
 }
 
@@ -1024,8 +1145,9 @@ const old_refusals: Sql = """
   from generate_series(1, 10000) as n
   """
 
-test "a history from before refusals were dropped knows which of them name a barrier" {
+test "a history from before refusals were dropped has lost none, and knows its barriers" {
   test_db.run(main, database.Migrations.steps[..8], inserts: [old_copy, old_refusals], () => {
+    expect dropped("/networks/1") == 0 and dropped("/networks/2") == 0
     _ = copy_of(admin(), "/networks/2")
     named = test_db.rows("select new_basin from merge_attempt where names_barrier order by id")
     expect named.map(row => row[0] else "null") == ["r1", "r10000", "r1", "r10000"]

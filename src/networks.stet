@@ -109,6 +109,7 @@ data Summary is Json {
   counts: Counts,
   total_area: SquareMeters,
   total_storage: List<LevelTotal>,
+  dropped_refusals: Int,  // How many its history has lost.
 }
 
 // The database adds up the saved rows each time, so comparing a copy's totals with its original's
@@ -138,6 +139,7 @@ fn summarize(reader: SignedIn<Text>, edit tx: Tx, id: Id<Networks>) -> Summary {
       level: levels[at],
       volume: volumes[at],
     }),
+    dropped_refusals: history.dropped_refusals(edit tx, rows),
   }
 }
 
