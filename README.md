@@ -60,7 +60,8 @@ history has fewer entries if they're large, so go on until there's no `next`. An
 `error`, and may have a `code` and a `field`.
 
 A write other than a new token can be retried safely under an `Idempotency-Key` header. The retry
-gets the first reply, or 409 `already_done` if that was over 1 MiB or its network has been deleted.
+gets the first reply, even for a refusal that has since been dropped. If that was over 1 MiB or its
+network has been deleted, it gets 409 `already_done`, or `already_refused` for a refusal.
 
 A merge gets 201 with its `removed_links`, or 409 `merge_refused` with all of its `obstacles`:
 `protected_barriers`, the `target_levels` if they differ, and the basins that are `unreachable` from

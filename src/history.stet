@@ -35,9 +35,6 @@ pub data Attempt is Json, Row {
 
 pub data Entry is Json, Row { id: Id<Merges>, attempt: format.Flat<Attempt>, created_at: Moment }
 
-// An attempt is all in the entry's own row.
-pub Entry is row_ids.Searchable { skip attempt }
-
 pub fn record(edit tx: Tx, rows: Writable, attempt: Attempt) -> Entry {
   entry = row.required(tx.execute_one<Entry>("""
     insert into {rows.merges} (outcome, new_basin, basins, removed_links, obstacles, modeler_id)

@@ -368,6 +368,21 @@ test "a page's next outlasts its entry, and a retry adds and drops nothing" {
   })
 }
 
+test "a retry still gets its obstacles once its entry is dropped, until the copy is deleted" {
+  with_server(() => {
+    draft = copy_of(admin(), upload(admin()))
+    refuse_often(admin(), draft, ["south", "town"], 10_000)
+    retrying = admin().with_header("idempotency-key", "k")
+    first = post_merge(retrying, draft, ["north", "river"])
+    _ = post_merge(admin(), draft, ["north", "river"])
+
+    expect post_merge(retrying, draft, ["north", "river"]).body == first.body
+    expect entry_ids(draft) == ids_from(2, 10_000) + [10_002] and dropped(draft) == 2
+    expect admin().delete(draft).status() == 204
+    expect post_merge(retrying, draft, ["north", "river"]).text_at("code") == "already_refused"
+  })
+}
+
 // Adds a refusal to network 2, which lists that many basins. Their ids take 32 bytes each.
 fn add_refusal(name: Str, basin_count: Int) {
   with db.Pool = db.new_pool(), db.Db = test_db.of_scene() {

@@ -7,7 +7,7 @@ import server/http { SignedIn }
 import server/owned
 import server/row_ids { Id }
 import server/verbs { Verbs }
-import ./access { Modeler, Network, Networks }
+import ./access { Merges, Modeler, Network, Networks }
 import ./history { Attempt, Entry, Outcome, RemovedLinks }
 import ./merge { merge }
 import ./model { Code, Model }
@@ -101,12 +101,13 @@ fn merge_basins(modeler: Modeler, edit tx: Tx, id: Id<Networks>, new: NewMerge) 
   merged = merge(part, group, new.new_basin) catch found {
     attempt.outcome = :refused
     attempt.obstacles = json.AsText(found)
-    return MergeReply { entry: history.record(edit tx, writable, attempt) }
+    return MergeReply { network: id, entry: history.record(edit tx, writable, attempt) }
   }
 
   store.replace_part(edit tx, writable, new.basins, merged.model)
   attempt.removed_links = json.AsText(RemovedLinks(take merged.removed_links))
-  MergeReply { entry: history.record(edit tx, writable, attempt) }
+  entry = history.record(edit tx, writable, attempt)
+  MergeReply { network: id, made: entry.id, entry }
 }
 
 spec fn is_outcome_true(attempt: Attempt) -> Bool {
@@ -148,8 +149,11 @@ fn group_in(model: Model, chosen: [Code]) -> Set<Code> {
   group
 }
 
-data MergeReply { entry: Entry }
-MergeReply is row_ids.Searchable
+// A retry gets this reply for as long as the rows with these ids are there. So it only has the
+// entry's for a merge that was made, since a refusal may be dropped. Replies that earlier releases
+// saved have an entry's id too, and can only be repeated while this type has a field for one.
+data MergeReply { network: Id<Networks>, made: Id<Merges>? = none, entry: Entry }
+MergeReply is row_ids.Searchable { skip entry }
 
 // It has the fields of any other error, and those of the entry.
 data Refusal is Json { error: Text, code: Text, entry: format.Flat<Entry> }
