@@ -201,6 +201,34 @@ test "a merge changes the copy and not its totals, and leaves other networks alo
   })
 }
 
+test "a download has each number in its shortest form, even after a merge" {
+  with_server(() => {
+    original = upload(admin())
+    body = admin().get("{original}/model").body
+    expect body.contains(`"levels":[-2,-1.5,-1]`)
+    expect body.contains(`"to":"river","capacity":1.75}`)
+    expect body.contains(`"basin":"north","area":10000.5,"depths":[12.5,3]`)
+
+    draft = copy_of(admin(), original)
+    _ = post_merge(admin(), draft, ["north", "south"], "fields")
+    expect admin()
+      .get("{draft}/model").body
+      .contains(`"id":"fields","area":30000.75,"target_level":-1.5,"storage":[100,1200.3,13000]`)
+  })
+}
+
+test "a download has no exponent, and no minus sign on zero" {
+  with_server(() => {
+    odd = polder_upload
+      .replace("[-2.0, -1.5, -1.0]", "[-0.001, -0.0, 10.500]")
+      .replace("30000", "1e11")
+      .replace("1.75", "0.000001")
+    body = admin().get("{upload(admin(), odd)}/model").body
+    expect body.contains(`"levels":[-0.001,0,10.5]`)
+    expect body.contains(`"area":100000000000,`) and body.contains(`"capacity":0.000001}`)
+  })
+}
+
 test "a refused merge says what was in the way, and changes nothing" {
   with_server(() => {
     ann = add_account("ann")

@@ -18,9 +18,9 @@ def encode(body):
 
 
 def send(method, path, body=None):
-    """Returns the status and the JSON reply, whose numbers are exact."""
+    """Returns the status and the reply's bytes. A body that's already bytes is sent as it is."""
     headers = {"Authorization": f"Bearer {TOKEN}", "Content-Type": "application/json"}
-    data = None if body is None else encode(body)
+    data = body if body is None or isinstance(body, bytes) else encode(body)
     started = time.monotonic()
     try:
         reply = urllib.request.urlopen(urllib.request.Request(URL + path, data, headers, method=method))
@@ -28,13 +28,14 @@ def send(method, path, body=None):
         reply = refusal
     text = reply.read()
     print(f"{time.monotonic() - started:6.2f} s  {reply.status} {method} {path}", flush=True)
-    return reply.status, json.loads(text, parse_float=Decimal) if text.startswith(b"{") else text
+    return reply.status, text
 
 
 def call(status, method, path, body=None):
-    actual, reply = send(method, path, body)
-    assert actual == status, (actual, str(reply)[:500])
-    return reply
+    """Returns the JSON reply, whose numbers are exact."""
+    actual, text = send(method, path, body)
+    assert actual == status, (actual, text[:500])
+    return json.loads(text, parse_float=Decimal) if text.startswith(b"{") else text
 
 
 def sql(statement):
@@ -42,8 +43,15 @@ def sql(statement):
 
 
 def upload(model):
-    """Returns the network's path."""
-    return f"/networks/{call(201, 'POST', '/networks', {'name': 'Region', 'model': model})['id']}"
+    """Returns the network's path. The model may be a download."""
+    body = b'{"name":"Region","model":%s}' % (model if isinstance(model, bytes) else encode(model))
+    return f"/networks/{call(201, 'POST', '/networks', body)['id']}"
+
+
+def download(network):
+    status, text = send("GET", network + "/model")
+    assert status == 200, (status, text[:500])
+    return text
 
 
 def copy_of(network):
