@@ -10,7 +10,6 @@ import server/test_db
 import ./model { Basin, Code, Gauge, Link, Model, Rain }
 import ./plain { LinkPlan, LinkPlans, Plain, Report, Spot }
 import ./samples { polder, polder_upload }
-import ./validate { validate }
 
 with scenarios
 
@@ -227,6 +226,52 @@ test "a download has no exponent, and no minus sign on zero" {
     expect body.contains(`"levels":[-0.001,0,10.5]`)
     expect body.contains(`"area":100000000000,`) and body.contains(`"capacity":0.000001}`)
   })
+}
+
+// Uploads a download as it is, and returns the new network's.
+fn download_again(download: Str) -> Text {
+  admin().get("{upload(admin(), `{"name":"Again","model":` + download + "}")}/model").body
+}
+
+// A number of its field's smallest units, which often ends in zeros.
+type Digits = Int where 1 <= it <= 999
+type Zeros = Int where 0 <= it <= 4
+data Figure { digits: Digits, zeros: Zeros }
+
+fn Figure.units(self) -> Int { @digits * 10.pow(@zeros) }
+
+// Works out the shortest plain form by arithmetic.
+fn spelled(units: Int, places: Int) -> Text {
+  if units < 0 { return "-" + spelled(-units, places) }
+  if places == 0 { return "{units}" }
+  if units % 10 == 0 { return spelled(units / 10, places - 1) }
+  "{units / 10.pow(places)}.{(units % 10.pow(places)).zero_pad(places)}"
+}
+
+// It has every field that holds a number, and ids that only look like one.
+const model_form: Str = """
+  \{"levels":[BELOW,0,ABOVE],
+  "basins":[\{"id":"1.0","area":AREA,"target_level":BELOW,"storage":[0,ABOVE,ABOVE]},
+  \{"id":"1.50","area":AREA,"target_level":ABOVE,"storage":[0,0,ABOVE]}],
+  "links":[\{"id":"-0.0","kind":"pump","from":"1.50","to":"1.0","capacity":CAPACITY}],
+  "gauges":[\{"id":"g2.00","basin":"1.0"}],
+  "scenarios":[\{"id":"10.10","step_minutes":100,"steps":3}],
+  "rainfall":[\{"scenario":"10.10","basin":"1.0","area":AREA,"depths":[ABOVE,0,ABOVE]}]}
+  """
+
+test "a model that's written in its shortest form comes back byte for byte" (
+  below: Figure,
+  above: Figure,
+  area: Figure,
+  capacity: Figure,
+) {
+  model = model_form
+    .replace("\n", "")
+    .replace("BELOW", spelled(-below.units(), 3))
+    .replace("ABOVE", spelled(above.units(), 3))
+    .replace("AREA", spelled(area.units(), 2))
+    .replace("CAPACITY", spelled(capacity.units(), 6))
+  with_server(() => { expect download_again(model) == model })
 }
 
 test "a refused merge says what was in the way, and changes nothing" {
@@ -896,7 +941,8 @@ fn compare_with_plain(links: LinkPlans, odd_one: Spot?, actions: Actions) {
     }
 
     expect json.decode<List<Report>>(ann.get("{draft}/merges").json_at("items")) == expected.history
-    expect validate(model_of(ann, draft)) succeeds  // So a download can be uploaded again.
+    download = ann.get("{draft}/model").body
+    expect download_again(download) == download
 
     trace = ann.get("{draft}/trace")
     expect trace.int_at("basins.size") == expected.model().basins.size

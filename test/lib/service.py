@@ -83,13 +83,16 @@ def running():
 
 def merge_all_but_last(model):
     """The model's basins have to be connected, and its last has to be behind a protected barrier."""
-    upload = {"name": "Large", "model": model}
-    size = len(encode(upload))
+    size = len(encode({"name": "Region", "model": model}))
     assert 0.9 * MAX_BODY < size <= MAX_BODY, size
     ids = [basin["id"] for basin in model["basins"]]
-    original = f"/networks/{call(201, 'POST', '/networks', upload)['id']}"
+    original = upload(model)
     draft = f"/networks/{call(201, 'POST', original + '/copies', {'name': 'Coarse'})['id']}"
-    assert len(call(200, "GET", draft + "/model")["basins"]) == len(ids)
+    downloaded = download(draft)
+    assert len(json.loads(downloaded)["basins"]) == len(ids)
+    again = upload(downloaded)
+    assert download(again) == downloaded
+    call(204, "DELETE", again)
     assert len(call(200, "GET", draft + "/trace")["basins"]) == len(ids)
 
     refusal = call(409, "POST", draft + "/merges", {"basins": ids, "new_basin": "all"})
