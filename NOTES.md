@@ -16,6 +16,7 @@ None.
 6. Every original basin can be traced to exactly one basin of a copy.
 7. An uploaded network never changes, and only a copy's owner changes that copy.
 8. Dropping refusals changes no model, no trace, no merge that was made, and no other network.
+9. Uploading a download gives exactly the same model, whenever it fits the limit.
 
 ## Other rules
 
@@ -38,8 +39,7 @@ None.
 - A model has at most 10^12 m² of land, and 10^12 m³ of storage at any level. A level is within
   10,000 m of zero, a capacity is at most 10^6 m³/s, a step's rain is at most 100,000 mm, and a
   scenario has at most 10^6 steps of at most 10^6 minutes.
-- A downloaded model's lists are sorted by id, and its rainfall by scenario and basin. Its
-  numbers have all their decimals, so a large one can be over the 16 MiB that may be uploaded.
+- A downloaded model's lists are sorted by id, and its rainfall by scenario and basin.
 - An upload can't be deleted while it has copies. Deleting a copy deletes its history. Not even an
   admin may change or delete someone else's network.
 - Everyone with an account reads everything. An admin sees each new token, so can act as its owner.

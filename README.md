@@ -80,7 +80,14 @@ refusals to make room, and `dropped_refusals` says how many it has lost.
 | `rainfall` | `scenario`, `basin`, the `area` that it falls on, and `depths`, which has the mm of each step |
 
 Numbers are exact, with up to 2 decimals for an area, 6 for a capacity and 3 for the rest. One with
-more is refused, and never rounded. [NOTES.md](NOTES.md) has the other rules.
+more is refused, and never rounded.
+
+A download writes each number in its shortest plain form, such as `0`, `-1.5` or `100000000000`.
+Other replies may have zeros at the end. To correct a model, download it, edit it and upload it
+again. That upload is limited to 16 MiB too, and a download can be larger than the upload that it came
+from, as when that used exponents or a merge gave a longer id. One that no longer fits gets 413.
+
+[NOTES.md](NOTES.md) has the other rules.
 
 ## What's proved, and what's tested
 

@@ -84,3 +84,23 @@ pub data Model is Json {
   scenarios: List<Scenario> = [],
   rainfall: List<Rain> = [],
 }
+
+// Returns the model's JSON with no zeros at the end of a number's decimals. `json.encode` writes
+// every place, which can make a model too large to upload again.
+pub fn Model.shortest_json(self) -> Text {
+  var out = List<u8>(), is_in_string = false, is_in_decimals = false
+  for byte in json.encode(self).bytes {
+    if is_in_decimals and not byte.is_digit() {
+      while out.last() == '0' { _ = out.pop() }
+      if out.last() == '.' { _ = out.pop() }
+      is_in_decimals = false
+    }
+
+    // An id can look like a number, but it can't have a quote in it.
+    if byte == '"' { is_in_string = not is_in_string }
+    if byte == '.' and not is_in_string { is_in_decimals = true }
+    out.push(byte)
+  }
+
+  out.into_text() else panic("only zeros and points were removed")
+}

@@ -97,8 +97,8 @@ fn insert_network(
     """))
 }
 
-fn download(reader: SignedIn<Text>, edit tx: Tx, id: Id<Networks>) -> Model {
-  store.load(edit tx, access.readable(reader, id))
+fn download(reader: SignedIn<Text>, edit tx: Tx, id: Id<Networks>) -> http.Response {
+  http.json(200, store.load(edit tx, access.readable(reader, id)).shortest_json())
 }
 
 data LevelTotal is Json { level: Level, volume: CubicMeters }
