@@ -116,6 +116,12 @@ Of the check on an upload, and of tracing:
   is in the trace of exactly one of the copy's basins, the one that it was merged into. A trace lists
   nothing else.
 
+Of the function that makes room for a new refusal, for any earlier refusals:
+
+- It drops just enough of them to bring the history within 10,000 refusals and 256 MiB, or all of
+  them if that isn't enough. It drops none while there's room.
+- Those that name no protected barrier go first, oldest first, and then the others, oldest first.
+
 Of every route, including any that's added later:
 
 - A network's contents are only written by the request that creates it, or after it has been locked
@@ -154,6 +160,9 @@ gauge or rain is on, a pump's direction, or whether a merge was allowed.
 - That the statements load, lock and save the right rows, and that a valid request is accepted.
 - Reading a request, the limits on single values, and the field that an error names.
 - The JSON of each reply, the summary, listing the history, and the merges that a trace lists.
+- That a download's numbers are in their shortest form, and that uploading it gives the same model.
+- Noticing that a history is full, finding its earlier refusals with their sizes and barriers, and
+  deleting and counting the ones that were chosen.
 - Signing in, roles, who owns a network, deleting one, and the quotas.
 - That writes take turns, and that one account's requests don't hold up another's.
 
