@@ -1,5 +1,5 @@
 #!/usr/bin/env python3
-"""A reviewer can list a history of a hundred refusals of the largest size."""
+"""A reviewer can list a history of the largest refusals, and a modeler is still told of each dike."""
 import os
 import sys
 
@@ -12,13 +12,19 @@ with running():
     model = row_of_basins(count=2, levels=1, steps=0)
     model["links"] = [{**model["links"][0], "id": f"{n:x}"} for n in range(DIKES)]
     draft = copy_of(upload(model))
-    call(409, "POST", draft + "/merges", {"basins": ["b0", "b1"], "new_basin": "all"})
+    merge = {"basins": ["b0", "b1"], "new_basin": "all"}
+    call(409, "POST", draft + "/merges", merge)
 
-    # This is what sending it 99 more times would leave, and is much quicker.
-    columns = "network_id, outcome, new_basin, basins, removed_links, obstacles, modeler_id"
-    sql(f"insert into merge_attempt ({columns}) select {columns} from merge_attempt, generate_series(1, 99)")
+    # This is what sending it 299 more times once left, and is much quicker. It's over 256 MiB.
+    columns = "network_id, outcome, new_basin, basins, removed_links, obstacles, names_barrier, modeler_id"
+    sql(f"insert into merge_attempt ({columns}) select {columns} from merge_attempt, generate_series(1, 299)")
 
     first = call(200, "GET", draft + "/merges")
     second = call(200, "GET", f"{draft}/merges?after={first['next']}")
     assert second["items"][0]["id"] == first["items"][-1]["id"] + 1
     assert len(second["items"][0]["obstacles"]["protected_barriers"]) == DIKES
+
+    assert len(call(409, "POST", draft + "/merges", merge)["obstacles"]["protected_barriers"]) == DIKES
+    dropped = call(200, "GET", draft)["dropped_refusals"]
+    assert dropped > 0
+    assert call(200, "GET", draft + "/merges")["items"][0]["id"] == first["items"][0]["id"] + dropped
