@@ -2,7 +2,9 @@
 
 ## Open questions about the spec
 
-None.
+- **Does a retry have to repeat a refusal of any size?** Taken as no. A reply of over 1 MiB isn't
+  saved, so its retry gets 409 `already_refused` with no obstacles. They're in the history until
+  that entry is dropped, and sending the merge under a new key gives them again.
 
 ## Rules that must always hold
 
