@@ -2,9 +2,7 @@
 
 ## Open questions about the spec
 
-- **Does a retry have to repeat a refusal of any size?** Taken as no. A reply of over 1 MiB isn't
-  saved, so its retry gets 409 `already_refused` with no obstacles. They're in the history until
-  that entry is dropped, and sending the merge under a new key gives them again.
+None.
 
 ## Rules that must always hold
 
@@ -19,6 +17,13 @@
 7. An uploaded network never changes, and only a copy's owner changes that copy.
 8. Dropping refusals changes no model, no trace, no merge that was made, and no other network.
 9. Uploading a download gives exactly the same model, whenever it fits the limit.
+10. A coarsening happens whole or not at all. It leaves the same model, traces, history and
+    `dropped_refusals` as sending its merges and refusals by hand, in order, and gives the same reply
+    as a preview of the unchanged network. A preview changes nothing.
+11. A coarsening never makes a basin larger than `max_area`, merges a kept basin, or removes a kept
+    pump.
+12. A coarsening never merges past `target_basins`. If it stops above that, or none is given, no two
+    of the remaining basins may join.
 
 ## Other rules
 
@@ -54,3 +59,16 @@
   barrier go first, oldest first, and then the others, oldest first. The new one is never dropped.
 - `dropped_refusals` is 0 for an upload. A new copy starts with its source's number.
 - A page's `next` still works after the entry that it follows has been dropped.
+- A reply of over 1 MiB isn't repeated for a retry, whether it's a refusal's or a coarsening's.
+- A coarsening starts with each basin as a group. Two groups may join if a link runs between them,
+  they share a target level, no link between them is a protected barrier or a kept pump, neither is a
+  kept basin, and their areas add up to at most `max_area`.
+- The group of least area that may join another goes first, and joins the least that it may. A tie
+  goes to the group whose first id comes first. Ids are ordered as in a download, so c10 is before c2.
+- Each group of two or more is one merge, with its basins in id order. The merges go by their first
+  ids. Each new id is the prefix and the lowest number from 1 up that gives an id never yet used.
+- After the merges, a coarsening records a refusal for each pair of basins that share a target level
+  and have a protected barrier between them, unless either is kept. Their areas and the target don't
+  matter. The pairs are in id order, and all have the next unused id as their `new_basin`.
+- A coarsening's refusals count as new one at a time, so its later ones can drop its earlier ones.
+  Its reply still lists them all.
