@@ -2,8 +2,10 @@
 // basin each original is now in, and works everything else out from the upload. It must never call
 // the code that it checks.
 import json { Json }
+import random
+import ./grouping { Limits }
 import ./model {
-  Basin, Code, CubicMeters, CubicMetersPerSecond, Gauge, Link, LinkKind, Millimeters, Model, Rain,
+  Basin, Code, CubicMeters, CubicMetersPerSecond, Gauge, Level, Link, LinkKind, Millimeters, Model, Rain,
   Scenario, SquareMeters,
 }
 import ./obstacles { BasinLevel, Obstacles }
@@ -41,6 +43,46 @@ pub fn small_model(plans: LinkPlans, odd_one: Spot?) -> Model {
   }
 
   model
+}
+
+// Up to 24 basins, whose areas often tie, and whose ids are among those that the prefix c gives.
+pub fn random_model(edit rng: random.Rng) -> Model {
+  ids = Set.of(List.filled_by(1 + rng.below(24), _ => Code("c{rng.below(40)}"))).keys().sorted()
+  var model = Model { levels: [-1, 0.5], basins: [] }
+  model.scenarios.push(Scenario { id: "storm", step_minutes: 5, steps: 1 })
+  for at, id in ids {
+    area = SquareMeters.units(1 + rng.below(4))
+    target_level = if rng.below(8) == 0 { Level(-1.001) } else { Level(-1) }
+    model.basins.push(Basin { id, area, target_level, storage: [0, CubicMeters.units(1 << at)] })
+    model.gauges.push(Gauge { id, basin: id })
+    model.rainfall.push(Rain { scenario: "storm", basin: id, area: 0.01, depths: [1] })
+  }
+
+  for at in 0..rng.below(3 * ids.size) {
+    (from, to) = (ids[rng.below(ids.size)], ids[rng.below(ids.size)])
+    channel = Link { id: "x{at.zero_pad(2)}", kind: :channel, from, to }
+    if from == to { continue }
+    model.links.push(match rng.below(8) {
+      0 => Link { ..channel, kind: :pump, capacity: CubicMetersPerSecond(at) }
+      1 => Link { ..channel, kind: :barrier, protected: true }
+      2 => Link { ..channel, kind: :barrier, protected: false }
+      else => channel
+    })
+  }
+
+  model
+}
+
+pub fn random_limits(edit rng: random.Rng, model: Model) -> Limits {
+  var limits = Limits { keep_pumps: rng.below(2) == 0 }
+  given = rng.below(3)
+  if given != 0 { limits.max_area = SquareMeters.units(1 + rng.below(16)) }
+  if given != 1 { limits.target_basins = 1 + rng.below(model.basins.size) }
+  for basin in model.basins {
+    if rng.below(10) == 0 { limits.keep_basins.add(basin.id) }
+  }
+
+  limits
 }
 
 pub data Plain {
@@ -139,7 +181,7 @@ pub fn Plain.model(self) -> Model {
       id,
       area: originals.sum(basin => basin.area),
       target_level: originals[0].target_level,
-      storage: List.filled_by(2, level => originals.sum(basin => basin.storage[level])),
+      storage: List.filled_by(@upload.levels.size, level => originals.sum(basin => basin.storage[level])),
     }
   })
 
@@ -152,4 +194,44 @@ pub fn Plain.model(self) -> Model {
       .map(rain => Rain { ..rain, basin: @homes[rain.basin] })
       .sorted_by(rain => rain.basin[..]),
   }
+}
+
+// ## Coarsening
+
+fn Plain.area_of(self, group: [Code]) -> SquareMeters {
+  group.sum(id => @originals(id).sum(basin => basin.area))
+}
+
+fn Plain.share_a_level(self, a: Code, b: Code) -> Bool {
+  @originals(a)[0].target_level == @originals(b)[0].target_level
+}
+
+fn between(links: [Link], a: [Code], b: [Code]) -> List<Link> {
+  links.filter(link => (a.has(link.from) and b.has(link.to)) or (b.has(link.from) and a.has(link.to)))
+}
+
+fn Plain.may_join(self, a: [Code], b: [Code], links: [Link], limits: Limits) -> Bool {
+  joining = between(links, a, b)
+  a != b
+    and not joining.is_empty()
+    and @share_a_level(a[0], b[0])
+    and not joining.any(link => link.protected == true or (limits.keep_pumps and link.kind == :pump))
+    and not (a + b).any(id => limits.keep_basins.has(id))
+    and (limits.max_area is none or (limits.max_area is some(most) and @area_of(a + b) <= most))
+}
+
+// Returns the final groups, with single basins, all in id order.
+pub fn Plain.groups(self, limits: Limits) -> List<List<Code>> {
+  links = @links()
+  var groups = @model().basins.map(basin => List<Code>.filled(1, basin.id))
+  while not (limits.target_basins is some(target) and groups.size <= target) {
+    ranked = groups.sorted_by(group => (@area_of(group), group[0][..]))
+    a = ranked.first_where(one => ranked.any(other => @may_join(one, other, links, limits)))
+      else break
+    b = ranked.first_where(other => @may_join(a, other, links, limits)) else panic("it has one")
+    groups.retain(group => group != a and group != b)
+    groups.push((a + b).sorted())
+  }
+
+  groups.sorted()
 }
