@@ -235,3 +235,22 @@ pub fn Plain.groups(self, limits: Limits) -> List<List<Code>> {
 
   groups.sorted()
 }
+
+fn Plain.unused_id(self, prefix: Str) -> Code {
+  var number = 1
+  loop {
+    id: Code = "{prefix}{number}"
+    if not @homes.has(id) and not @merges.any(made => made.1.new_basin == id) { return id }
+    number += 1
+  }
+}
+
+// Returns the entries that it added, in order.
+pub fn Plain.coarsen(edit self, prefix: Str, limits: Limits) -> List<Report> {
+  var reports = List<Report>()
+  for group in @groups(limits) {
+    if group.size > 1 { reports.push(@merge(group, @unused_id(prefix))) }
+  }
+
+  reports
+}

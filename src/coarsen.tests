@@ -1,0 +1,43 @@
+import random
+import ./plain { Plain }
+import ./samples { polder }
+
+fn Report.entries(self) -> List<plain.Report> {
+  @merges.map(made => plain.Report {
+    outcome: "merged",
+    new_basin: made.new_basin,
+    basins: made.basins,
+    removed_links: made.removed_links,
+  })
+}
+
+fn as_downloaded(model: Model) -> Model {
+  Model {
+    ..model,
+    basins: model.basins.sorted_by(basin => basin.id[..]),
+    rainfall: model.rainfall.sorted_by(rain => rain.basin[..]),
+  }
+}
+
+fn new_ids(former_ids: [Code], prefix: Prefix) -> List<Code> {
+  coarsen(polder(), former_ids, prefix, Limits {}).report.merges.map(made => copy made.new_basin)
+}
+
+expect new_ids([], "c") == ["c1", "c2"]
+expect new_ids(["c1", "c3", "c02", "C2"], "c") == ["c2", "c4"]
+expect new_ids(["c1", "c11"], "c1") == ["c12", "c13"]
+
+test "two coarsenings in a row do what a plain model's merges do" (seed: u32) {
+  var rng = random.new(seed)
+  var model = plain.random_model(edit rng), former_ids = List<Code>()
+  var expected = Plain(model)
+  for _ in 0..2 {
+    limits = plain.random_limits(edit rng, model)
+    done = coarsen(model, former_ids, "c", limits)
+    expect done.report.entries() == expected.coarsen("c", limits)
+    expect done.report.basins_before == model.basins.size
+    model = as_downloaded(done.model)
+    expect model == expected.model() and done.report.basins_after == model.basins.size
+    for made in done.report.merges { former_ids.extend(made.basins) }
+  }
+}
