@@ -1,15 +1,22 @@
-// Works out a coarsening: all of its merges, and the model that they leave.
+// Works out a coarsening: its merges, the model that they leave, and what the barriers prevented.
 import json { Json }
 import ./grouping { Limits }
 import ./merge { merge }
 import ./model { Basin, Code, Gauge, Link, Model, Rain }
+import ./obstacles { Obstacles }
 
 // This leaves a new id room for any number.
 pub type Prefix = Code where it.size <= 50, "must be at most 50 characters"
 
 pub data Made is Json { new_basin: Code, basins: List<Code>, removed_links: List<Link> }
+pub data Refused is Json { new_basin: Code, basins: List<Code>, obstacles: Obstacles }
 
-pub data Report is Json { basins_before: Int, basins_after: Int, merges: List<Made> }
+pub data Report is Json {
+  basins_before: Int,
+  basins_after: Int,
+  merges: List<Made>,
+  refusals: List<Refused>,
+}
 
 pub data Coarsened { model: Model, report: Report }
 
@@ -39,10 +46,14 @@ pub fn coarsen(model: Model, former_ids: [Code], prefix: Prefix, limits: Limits)
   }
 
   after = reattach(model, homes, results)
-  Coarsened {
-    report: Report { basins_before: model.basins.size, basins_after: after.basins.size, merges },
-    model: after,
+  report = Report {
+    basins_before: model.basins.size,
+    basins_after: after.basins.size,
+    merges,
+    refusals: refusals_in(after, limits.keep_basins, ids.use_next()),
   }
+
+  Coarsened { model: after, report }
 }
 
 // No number below `number` gives an id that isn't taken.
@@ -83,4 +94,22 @@ fn reattach(model: Model, homes: Map<Code, Size>, results: Map<Size, Basin>) -> 
     scenarios: model.scenarios,
     rainfall: model.rainfall.map(rain => Rain { ..rain, basin: results[homes[rain.basin]].id }),
   }
+}
+
+// Returns a refusal for each pair of basins that only protected barriers keep from merging.
+fn refusals_in(model: Model, kept: Set<Code>, new_basin: Code) -> List<Refused> {
+  levels = Map.of(model.basins, basin => (copy basin.id, basin.target_level))
+  barriers = model.links
+    .filter(link => link.is_protected() and levels[link.from] == levels[link.to])
+    .filter(link => not kept.has(link.from) and not kept.has(link.to))
+    .group_by(link => ends_in_order(link))
+  barriers.keys().sorted().map(pair => Refused {
+    new_basin,
+    basins: pair,
+    obstacles: Obstacles { protected_barriers: barriers[pair] },
+  })
+}
+
+fn ends_in_order(link: Link) -> List<Code> {
+  if link.from < link.to { [link.from, link.to] } else { [link.to, link.from] }
 }

@@ -3,11 +3,18 @@ import ./plain { Plain }
 import ./samples { polder }
 
 fn Report.entries(self) -> List<plain.Report> {
-  @merges.map(made => plain.Report {
+  merges = @merges.map(made => plain.Report {
     outcome: "merged",
     new_basin: made.new_basin,
     basins: made.basins,
     removed_links: made.removed_links,
+  })
+
+  merges + @refusals.map(refused => plain.Report {
+    outcome: "refused",
+    new_basin: refused.new_basin,
+    basins: refused.basins,
+    obstacles: refused.obstacles,
   })
 }
 
@@ -27,7 +34,16 @@ expect new_ids([], "c") == ["c1", "c2"]
 expect new_ids(["c1", "c3", "c02", "C2"], "c") == ["c2", "c4"]
 expect new_ids(["c1", "c11"], "c1") == ["c12", "c13"]
 
-test "two coarsenings in a row do what a plain model's merges do" (seed: u32) {
+test "a pair's refusal has each of its protected barriers, whichever way they face" {
+  var model = polder()
+  model.links.push(Link { id: "wall", kind: :barrier, from: "east", to: "north", protected: true })
+  refusals = coarsen(model, [], "c", Limits {}).report.refusals
+  expect refusals.size == 1 and refusals[0].basins == ["c1", "c2"]
+  expect refusals[0].obstacles.protected_barriers.map(link => "{link.id} {link.from}>{link.to}")
+    == ["dike c2>c1", "wall c1>c2"]
+}
+
+test "two coarsenings in a row do what a plain model's merges and refusals do" (seed: u32) {
   var rng = random.new(seed)
   var model = plain.random_model(edit rng), former_ids = List<Code>()
   var expected = Plain(model)

@@ -252,5 +252,15 @@ pub fn Plain.coarsen(edit self, prefix: Str, limits: Limits) -> List<Report> {
     if group.size > 1 { reports.push(@merge(group, @unused_id(prefix))) }
   }
 
+  ids = @model().basins.map(basin => copy basin.id).filter(id => not limits.keep_basins.has(id))
+  barriers = @links().filter(link => link.protected == true)
+  for at, a in ids {
+    for b in ids[at + 1..] {
+      if not between(barriers, [copy a], [copy b]).is_empty() and @share_a_level(a, b) {
+        reports.push(@merge([copy a, copy b], @unused_id(prefix)))
+      }
+    }
+  }
+
   reports
 }
