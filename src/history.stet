@@ -116,3 +116,8 @@ pub fn is_id_taken(edit tx: Tx, rows: Readable, id: Code) -> Bool {
       or exists (select 1 from {rows.merges} where outcome = 'merged' and {id} = any(basins))
     """))
 }
+
+// Returns the ids of the basins that have gone into others.
+pub fn former_ids(edit tx: Tx, rows: Readable) -> List<Code> {
+  tx.all<Code>("select unnest(basins) from {rows.merges} where outcome = 'merged'")
+}

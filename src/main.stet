@@ -10,6 +10,7 @@ import server/db { Db, Tx }
 import server/http
 import ./access { Role }
 import ./accounts
+import ./coarsenings
 import ./database
 import ./history
 import ./merge
@@ -61,6 +62,7 @@ fn add_routes(edit router: http.Router<Text>) {
   router.with(whole_models, group => {
     networks.add_routes(edit group)
     merges.add_routes(edit group)
+    coarsenings.add_routes(edit group)
     traces.add_routes(edit group)
   })
 

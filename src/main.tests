@@ -856,7 +856,11 @@ fn set_up_modeler(name: Str) -> Customer {
   (modeler, reviewer) = (add_account(name), add_account("{name}'s reviewer", :reviewer))
   draft = copy_of(modeler, upload(modeler))
   _ = post_merge(modeler, draft, ["north", "south"])
-  Customer { people: [modeler, reviewer], refused: [(reviewer, "POST PUT PATCH DELETE /*")] }
+  _ = post_preview(reviewer, draft, to_one_basin)
+  Customer {
+    people: [modeler, reviewer],
+    refused: [(reviewer, "POST PUT PATCH DELETE /* except /networks/:id/coarsen/preview")],
+  }
 }
 
 // This finds the routes by itself, so it covers those that are added later.
@@ -1033,6 +1037,71 @@ test "a full history agrees with a plain model on each kind of refusal" {
   ]
 
   compare_full_history(turns, each(false, true), 0, turns)
+}
+
+// ## Coarsening
+
+const to_one_basin: Str = `{"prefix":"c","target_basins":1}`
+
+const polder_coarsened: Str = """
+  \{"basins_before":5,"basins_after":3,"merges":[
+  \{"new_basin":"c1","basins":["east","town"],
+  "removed_links":[\{"id":"culvert","kind":"channel","from":"east","to":"town"}]},
+  \{"new_basin":"c2","basins":["north","south"],
+  "removed_links":[\{"id":"ditch","kind":"channel","from":"north","to":"south"}]}],
+  "refusals":[\{"new_basin":"c3","basins":["c1","c2"],"obstacles":\{
+  "protected_barriers":[\{"id":"dike","kind":"barrier","from":"c2","to":"c1","protected":true}],
+  "target_levels":[],"unreachable":[]}}]}
+  """
+
+fn post_preview(reader: TestClient, network: Str, body: Str) -> Reply {
+  reader.post("{network}/coarsen/preview", body)
+}
+
+test "anyone with an account previews a coarsening of any network, and nothing changes" {
+  with_server(() => {
+    (ann, rex) = (add_account("ann"), add_account("rex", :reviewer))
+    original = upload(ann)
+    for network in [copy original, copy_of(ann, original)] {
+      reply = post_preview(rex, network, to_one_basin)
+      expect reply.status() == 200 and reply.body == polder_coarsened.replace("\n", "")
+      expect model_of(rex, network) == polder() and entry_ids(network).is_empty()
+    }
+
+    expect post_preview(anonymous(), original, to_one_basin).status() == 401
+    expect post_preview(rex, "/networks/99", to_one_basin).status() == 404
+  })
+}
+
+test "a coarsening needs a short prefix, a limit, and different basins of the network to keep" {
+  with_server(() => {
+    draft = copy_of(admin(), upload(admin()))
+    _ = post_merge(admin(), draft, ["north", "south"])
+    (route, before) = ("{draft}/coarsen/preview", model_of(admin(), draft))
+    bad_bodies: List<Text> = [
+      `{"prefix":"c"}`,
+      `{"prefix":"c","target_basins":0}`,
+      `{"prefix":"c","target_basins":1.5}`,
+      `{"prefix":"c","max_area":0}`,
+      `{"prefix":"c","max_area":10.001}`,
+      `{"target_basins":1}`,
+      `{"prefix":"","target_basins":1}`,
+      `{"prefix":".c","target_basins":1}`,
+      `{"prefix":"` + "c".repeat(51) + `","target_basins":1}`,
+      `{"prefix":"c","target_basins":1,"keep_basins":["town","town"]}`,
+    ]
+
+    for body in bad_bodies { expect admin().post(route, body).status() == 400 }
+
+    gone = admin().post(route, `{"prefix":"c","target_basins":1,"keep_basins":["town","north"]}`)
+    expect gone.status() == 409 and gone.text_at("code") == "unknown_basin"
+    expect gone.text_at("field") == "keep_basins[1]"
+    expect model_of(admin(), draft) == before and entry_ids(draft) == [1]
+
+    longest = "c".repeat(50)
+    reply = admin().post(route, `{"prefix":"` + longest + `","target_basins":1}`)
+    expect reply.text_at("merges.0.new_basin") == "{longest}1"
+  })
 }
 
 // ## What the database refuses, whichever route sends it

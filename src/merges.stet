@@ -84,7 +84,7 @@ fn merge_basins(modeler: Modeler, edit tx: Tx, id: Id<Networks>, new: NewMerge) 
   access.lock_own_copy(modeler, edit tx, id)
   (readable, writable) = (access.readable(modeler.caller, id), access.writable(modeler, id))
   part = store.load_part(edit tx, readable, new.basins)
-  group = group_in(part, new.basins)
+  group = group_in(part, new.basins, "basins")
   if history.is_id_taken(edit tx, readable, new.new_basin) {
     fail error.with_field(error.conflict("is or was a basin's id", code: "id_taken"), "new_basin")
   }
@@ -125,8 +125,9 @@ spec fn is_outcome_true(attempt: Attempt) -> Bool {
   }
 }
 
-// Fails unless each of `chosen` is a different basin of the model.
-fn group_in(model: Model, chosen: [Code]) -> Set<Code> {
+// Fails unless each of `chosen` is a different basin of the model. `field` is the request's name
+// for them.
+pub fn group_in(model: Model, chosen: [Code], field: Str) -> Set<Code> {
   claim succeeds
     == (chosen.all_distinct(id => id) and every id in chosen { has_basin(model.basins, id) })
   claim if succeeds { result.keys() == chosen }
@@ -138,11 +139,11 @@ fn group_in(model: Model, chosen: [Code]) -> Set<Code> {
 
     if not known.has(id) {
       unknown = error.conflict("isn't one of the network's basins", code: "unknown_basin")
-      fail error.with_field(unknown, "basins[{at}]")
+      fail error.with_field(unknown, "{field}[{at}]")
     }
 
     if not group.add(id) {
-      fail error.with_field(error.bad_request("is listed twice"), "basins[{at}]")
+      fail error.with_field(error.bad_request("is listed twice"), "{field}[{at}]")
     }
   }
 

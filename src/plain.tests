@@ -5,8 +5,8 @@ import json { Json }
 import random
 import ./grouping { Limits }
 import ./model {
-  Basin, Code, CubicMeters, CubicMetersPerSecond, Gauge, Level, Link, LinkKind, Millimeters, Model, Rain,
-  Scenario, SquareMeters,
+  Basin, Code, CubicMeters, CubicMetersPerSecond, Gauge, Level, Link, LinkKind, Millimeters, Model,
+  Rain, Scenario, SquareMeters,
 }
 import ./obstacles { BasinLevel, Obstacles }
 
@@ -181,7 +181,10 @@ pub fn Plain.model(self) -> Model {
       id,
       area: originals.sum(basin => basin.area),
       target_level: originals[0].target_level,
-      storage: List.filled_by(@upload.levels.size, level => originals.sum(basin => basin.storage[level])),
+      storage: List.filled_by(
+        @upload.levels.size,
+        level => originals.sum(basin => basin.storage[level]),
+      ),
     }
   })
 
@@ -207,7 +210,9 @@ fn Plain.share_a_level(self, a: Code, b: Code) -> Bool {
 }
 
 fn between(links: [Link], a: [Code], b: [Code]) -> List<Link> {
-  links.filter(link => (a.has(link.from) and b.has(link.to)) or (b.has(link.from) and a.has(link.to)))
+  links.filter(
+    link => (a.has(link.from) and b.has(link.to)) or (b.has(link.from) and a.has(link.to))
+  )
 }
 
 fn Plain.may_join(self, a: [Code], b: [Code], links: [Link], limits: Limits) -> Bool {
@@ -215,7 +220,9 @@ fn Plain.may_join(self, a: [Code], b: [Code], links: [Link], limits: Limits) -> 
   a != b
     and not joining.is_empty()
     and @share_a_level(a[0], b[0])
-    and not joining.any(link => link.protected == true or (limits.keep_pumps and link.kind == :pump))
+    and not joining.any(
+      link => link.protected == true or (limits.keep_pumps and link.kind == :pump)
+    )
     and not (a + b).any(id => limits.keep_basins.has(id))
     and (limits.max_area is none or (limits.max_area is some(most) and @area_of(a + b) <= most))
 }
