@@ -4,15 +4,16 @@ import server/db { Tx }
 import server/http { SignedIn }
 import server/row_ids { Id }
 import server/verbs { Verbs }
-import ./access { Networks, Readable }
+import ./access { Modeler, Networks, Readable }
 import ./coarsen { Coarsened, Prefix, Report, coarsen }
 import ./grouping { BasinCount, Limits }
-import ./history
+import ./history { Attempt, RemovedLinks }
 import ./merges { group_in }
 import ./model { Area, Code }
 import ./store
 
 pub fn add_routes(edit router: http.Router<Text>) {
+  router.change("POST /networks/:id/coarsen", coarsen_copy)
   router.query("POST /networks/:id/coarsen/preview", preview)
 }
 
@@ -30,6 +31,22 @@ fn preview(reader: SignedIn<Text>, edit tx: Tx, id: Id<Networks>, new: NewCoarse
   work_out(edit tx, access.readable(reader, id), new).report
 }
 
+fn coarsen_copy(
+  modeler: Modeler,
+  edit tx: Tx,
+  id: Id<Networks>,
+  new: NewCoarsening,
+) -> CoarsenReply {
+  access.lock_own_copy(modeler, edit tx, id)
+  done = work_out(edit tx, access.readable(modeler.caller, id), new)
+  writable = access.writable(modeler, id)
+  replaced = done.report.merges.flat_map(made => copy made.basins)
+  added = Set.of(done.report.merges.map(made => copy made.new_basin))
+  store.replace_part(edit tx, writable, replaced, done.model.part(added))
+  history.record_all(edit tx, writable, attempts_in(done.report, access.account_id(modeler)))
+  CoarsenReply { network: id, report: done.report }
+}
+
 fn work_out(edit tx: Tx, rows: Readable, new: NewCoarsening) -> Coarsened {
   model = store.load(edit tx, rows)
   limits = Limits {
@@ -40,4 +57,32 @@ fn work_out(edit tx: Tx, rows: Readable, new: NewCoarsening) -> Coarsened {
   }
 
   coarsen(model, history.former_ids(edit tx, rows), new.prefix, limits)
+}
+
+fn attempts_in(report: Report, modeler_id: Int) -> List<Attempt> {
+  merges = report.merges.map(made => Attempt {
+    outcome: :merged,
+    new_basin: made.new_basin,
+    basins: made.basins,
+    removed_links: json.AsText(RemovedLinks(copy made.removed_links)),
+    obstacles: none,
+    modeler_id,
+  })
+
+  merges + report.refusals.map(refused => Attempt {
+    outcome: :refused,
+    new_basin: refused.new_basin,
+    basins: refused.basins,
+    removed_links: json.AsText(RemovedLinks([])),
+    obstacles: json.AsText(copy refused.obstacles),
+    modeler_id,
+  })
+}
+
+// A retry gets this reply for as long as the network is there.
+data CoarsenReply { network: Id<Networks>, report: Report }
+CoarsenReply is row_ids.Searchable { skip report }
+
+CoarsenReply is http.Reply {
+  fn respond(take self) -> http.Response { http.json(200, json.encode(@report)) }
 }

@@ -33,6 +33,10 @@ pub data Attempt is Json, Row {
   modeler_id: Int,
 }
 
+fn Attempt.names_barrier(self) -> Bool {
+  @obstacles is some(found) and not found.value.protected_barriers.is_empty()
+}
+
 pub data Entry is Json, Row { id: Id<Merges>, attempt: format.Flat<Attempt>, created_at: Moment }
 
 pub fn record(edit tx: Tx, rows: Writable, attempt: Attempt) -> Entry {
@@ -47,6 +51,19 @@ pub fn record(edit tx: Tx, rows: Writable, attempt: Attempt) -> Entry {
   // Only refusals need a quota, since each merge uses up a basin.
   if attempt.outcome == :refused { drop_refusals_before(edit tx, rows, entry.id) }
   entry
+}
+
+// Leaves what recording each in turn would. These refusals all name a barrier, so a full history
+// drops them last, and in order. That's why it's enough to make room once, for the last of them.
+pub fn record_all(edit tx: Tx, rows: Writable, attempts: [Attempt]) {
+  require attempts.all(attempt => attempt.outcome == :merged or attempt.names_barrier())
+
+  _ = tx.insert_all(rows.merges, attempts)
+  if attempts.all(attempt => attempt.outcome == :merged) { return }
+  last = tx.one<Id<Merges>>(
+    "select id from {rows.merges} where outcome = 'refused' order by id desc limit 1"
+  )
+  drop_refusals_before(edit tx, rows, row.required(last))
 }
 
 data Usage is Row { entries: Int, bytes: Int }

@@ -8,6 +8,7 @@ import server/db { Schema }
 import server/scenarios { Reply, TestClient, anonymous, as_user, kill, set_peer, start, wait }
 import server/test_db
 import ./model { Basin, Code, Gauge, Link, Model, Rain }
+import ./obstacles { Obstacles }
 import ./plain { LinkPlan, LinkPlans, Plain, Report, Spot }
 import ./samples { polder, polder_upload }
 
@@ -857,6 +858,7 @@ fn set_up_modeler(name: Str) -> Customer {
   draft = copy_of(modeler, upload(modeler))
   _ = post_merge(modeler, draft, ["north", "south"])
   _ = post_preview(reviewer, draft, to_one_basin)
+  _ = post_coarsen(modeler, draft, `{"prefix":"c","target_basins":5}`)
   Customer {
     people: [modeler, reviewer],
     refused: [(reviewer, "POST PUT PATCH DELETE /* except /networks/:id/coarsen/preview")],
@@ -1077,7 +1079,7 @@ test "a coarsening needs a short prefix, a limit, and different basins of the ne
   with_server(() => {
     draft = copy_of(admin(), upload(admin()))
     _ = post_merge(admin(), draft, ["north", "south"])
-    (route, before) = ("{draft}/coarsen/preview", model_of(admin(), draft))
+    (route, before) = (draft + each("/coarsen", "/coarsen/preview"), model_of(admin(), draft))
     bad_bodies: List<Text> = [
       `{"prefix":"c"}`,
       `{"prefix":"c","target_basins":0}`,
@@ -1101,6 +1103,183 @@ test "a coarsening needs a short prefix, a limit, and different basins of the ne
     longest = "c".repeat(50)
     reply = admin().post(route, `{"prefix":"` + longest + `","target_basins":1}`)
     expect reply.text_at("merges.0.new_basin") == "{longest}1"
+  })
+}
+
+fn post_coarsen(modeler: TestClient, network: Str, body: Str = to_one_basin) -> Reply {
+  modeler.post("{network}/coarsen", body)
+}
+
+data Tried is json.Json {
+  new_basin: Code,
+  basins: List<Code>,
+  removed_links: List<Link> = [],
+  obstacles: Obstacles? = none,
+}
+
+// The entries that a coarsening's reply lists.
+fn entries_in(reply: Reply) -> List<Report> {
+  ["merges", "refusals"].flat_map(
+    list => json.decode<List<Tried>>(reply.json_at(list)).map(tried => Report {
+      outcome: if list == "merges" { "merged" } else { "refused" },
+      new_basin: tried.new_basin,
+      basins: tried.basins,
+      removed_links: tried.removed_links,
+      obstacles: tried.obstacles,
+    })
+  )
+}
+
+fn history_of(network: Str) -> List<Report> {
+  json.decode<List<Report>>(admin().get("{network}/merges?limit=100").json_at("items"))
+}
+
+// Gives the counts, then each merge with the links that it removed, and each refusal with its
+// barriers.
+fn outline(reply: Reply) -> Text {
+  entries = entries_in(reply).map(entry => {
+    links = entry.obstacles?.protected_barriers else entry.removed_links
+    "; {entry.outcome} {entry.new_basin} of {entry.basins.join(" ")} ({links.map(link => copy link.id).join(" ")})"
+  })
+
+  "{reply.int_at("basins_before")} to {reply.int_at("basins_after")}" + entries.join("")
+}
+
+test "a coarsening makes the merges of its preview, and records what the dike prevented" {
+  with_server(() => {
+    ann = add_account("ann")
+    original = upload(ann)
+    (draft, other) = (copy_of(ann, original), copy_of(ann, original))
+    reply = post_coarsen(ann, draft)
+    expect reply.status() == 200 and reply.body == polder_coarsened.replace("\n", "")
+    expect history_of(draft) == entries_in(reply)
+    expect ann.get("{draft}/merges").int_at("items.2.modeler_id") == 2
+
+    model = model_of(ann, draft)
+    expect model.basins[0]
+      == Basin { id: "c1", area: 38_000, target_level: -1.5, storage: [0, 1100.2, 16_000] }
+    expect model.gauges.has(Gauge { id: "church", basin: "c1" })
+    expect model.links.has(Link {
+      id: "mill",
+      kind: :pump,
+      from: "c2",
+      to: "river",
+      capacity: 1.75,
+    })
+
+    expect model_of(ann, original) == polder() and model_of(ann, other) == polder()
+
+    expect outline(post_coarsen(ann, draft)) == "3 to 3; refused c3 of c1 c2 (dike)"
+    expect history_of(draft) == entries_in(reply) + entries_in(reply)[2..]
+    expect model_of(ann, draft) == model
+  })
+}
+
+test "a coarsening stops at its limits, and records refusals even if it has reached its target" {
+  with_server(() => {
+    original = upload(admin())
+    same = post_coarsen(admin(), copy_of(admin(), original), `{"prefix":"c","max_area":38000}`)
+    expect same.body == polder_coarsened.replace("\n", "")
+    for (limit, expected) in [
+      (
+        `"max_area":37999.99`,
+        "5 to 4; merged c1 of north south (ditch); refused c2 of c1 town (dike)",
+      ),
+      (
+        `"target_basins":4`,
+        "5 to 4; merged c1 of east town (culvert); refused c2 of c1 south (dike)",
+      ),
+      (`"target_basins":5`, "5 to 5; refused c1 of south town (dike)"),
+    ] {
+      body = `{"prefix":"c",` + limit + "}"
+      expect outline(post_coarsen(admin(), copy_of(admin(), original), body)) == expected
+    }
+  })
+}
+
+test "a kept basin is neither merged nor refused, and a trace goes through earlier merges" {
+  with_server(() => {
+    (original, body) = (upload(admin()), `{"prefix":"c","target_basins":1,"keep_basins":["town"]}`)
+    expect outline(post_coarsen(admin(), copy_of(admin(), original), body))
+      == "5 to 3; merged c1 of east north south (ditch weir)"
+
+    draft = copy_of(admin(), original)
+    _ = post_merge(admin(), draft, ["north", "south"], "fields")
+    expect outline(post_coarsen(admin(), draft, body)) == "4 to 3; merged c1 of east fields (weir)"
+    trace = admin().get("{draft}/trace/c1")
+    expect json.decode<List<Basin>>(trace.json_at("originals")).map(basin => copy basin.id)
+      == ["east", "north", "south"]
+    expect json.decode<List<Report>>(trace.json_at("merges")).map(entry => copy entry.new_basin)
+      == ["fields", "c1"]
+  })
+}
+
+fn upload_model(model: Model) -> Text {
+  upload(admin(), json.object().put("name", "Small").put("model", model).finish())
+}
+
+test "a pump is kept unless the request says otherwise, and ties go to the first id" {
+  with_server(() => {
+    var ring = Model { levels: [0], basins: [] }
+    for at in 1..=4 {
+      ring.basins.push(Basin { id: "p{at}", area: 10, target_level: 0, storage: [1] })
+      if at < 4 {
+        ring.links.push(Link { id: "c{at}", kind: :channel, from: "p{at}", to: "p{at + 1}" })
+      }
+    }
+
+    ring.links.push(Link { id: "lift", kind: :pump, from: "p4", to: "p1", capacity: 2 })
+    original = upload_model(ring)
+    draft = copy_of(admin(), original)
+    expect outline(post_coarsen(admin(), draft, `{"prefix":"p","target_basins":1}`))
+      == "4 to 2; merged p5 of p1 p2 (c1); merged p6 of p3 p4 (c3)"
+    expect model_of(admin(), draft).links[1] == Link { ..ring.links[3], from: "p6", to: "p5" }
+
+    for (target, expected) in [
+      ("1", "4 to 1; merged p5 of p1 p2 p3 p4 (c1 c2 c3 lift)"),
+      ("3", "4 to 3; merged p5 of p1 p2 (c1)"),
+    ] {
+      body = `{"prefix":"p","keep_pumps":false,"target_basins":` + target + "}"
+      expect outline(post_coarsen(admin(), copy_of(admin(), original), body)) == expected
+    }
+  })
+}
+
+test "only a copy's owner coarsens it, and an upload is never coarsened" {
+  with_server(() => {
+    ann = add_account("ann")
+    original = upload(ann)
+    draft = copy_of(ann, original)
+    refused = post_coarsen(ann, original)
+    expect refused.status() == 409 and refused.text_at("code") == "not_a_copy"
+    expect post_coarsen(ann, "/networks/99").status() == 404
+    expect post_coarsen(anonymous(), draft).status() == 401
+    for other in [add_account("bo"), add_account("rex", :reviewer), admin()] {
+      expect post_coarsen(other, draft).status() == 403
+    }
+
+    for network in [original, draft] {
+      expect model_of(ann, network) == polder() and entry_ids(network).is_empty()
+    }
+  })
+}
+
+test "a coarsening drops a refusal from a full history, but its preview and its retry don't" {
+  with_server(() => {
+    draft = copy_of(admin(), upload(admin()))
+    refuse_often(admin(), draft, ["north", "river"], 10_000)
+    previewed = post_preview(admin(), draft, to_one_basin)
+    expect entry_ids(draft) == ids_from(1, 10_000) and dropped(draft) == 0
+
+    retrying = admin().with_header("idempotency-key", "k")
+    for _ in 0..2 {
+      reply = post_coarsen(retrying, draft)
+      expect reply.status() == 200 and reply.body == previewed.body
+      expect entry_ids(draft) == ids_from(2, 10_003) and dropped(draft) == 1
+    }
+
+    expect admin().delete(draft).status() == 204
+    expect post_coarsen(retrying, draft).text_at("code") == "already_done"
   })
 }
 

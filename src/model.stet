@@ -85,6 +85,18 @@ pub data Model is Json {
   rainfall: List<Rain> = [],
 }
 
+// Returns these basins and all that's attached to them, as `store.load_part` would.
+pub fn Model.part(self, ids: Set<Code>) -> Model {
+  Model {
+    levels: @levels,
+    basins: @basins.filter(basin => ids.has(basin.id)),
+    links: @links.filter(link => ids.has(link.from) or ids.has(link.to)),
+    gauges: @gauges.filter(gauge => ids.has(gauge.basin)),
+    scenarios: @scenarios,
+    rainfall: @rainfall.filter(rain => ids.has(rain.basin)),
+  }
+}
+
 // Returns the model's JSON with no zeros at the end of a number's decimals. `json.encode` writes
 // every place, which can make a model too large to upload again.
 pub fn Model.shortest_json(self) -> Text {
