@@ -1,12 +1,14 @@
 // These tests run the real server beside an empty database, on a simulated network and clock.
 import json
 import keys { FakeKeys }
+import random
 import sql
 import tasks
 import server/access_test { Customer }
 import server/db { Schema }
 import server/scenarios { Reply, TestClient, anonymous, as_user, kill, set_peer, start, wait }
 import server/test_db
+import ./grouping { Limits }
 import ./model { Basin, Code, Gauge, Link, Model, Rain }
 import ./obstacles { Obstacles }
 import ./plain { LinkPlan, LinkPlans, Plain, Report, Spot }
@@ -1280,6 +1282,179 @@ test "a coarsening drops a refusal from a full history, but its preview and its 
 
     expect admin().delete(draft).status() == 204
     expect post_coarsen(retrying, draft).text_at("code") == "already_done"
+  })
+}
+
+fn request_for(limits: Limits) -> Text {
+  json.object()
+    .text("prefix", "c")
+    .put("max_area", limits.max_area)
+    .put("target_basins", limits.target_basins)
+    .put("keep_basins", limits.keep_basins.keys())
+    .put("keep_pumps", limits.keep_pumps)
+    .finish()
+}
+
+// All that's saved of a history's entries, apart from their ids and times.
+fn saved_history(network: Str) -> List<Text> {
+  with db.Pool = db.new_pool(), db.Db = test_db.of_scene() {
+    db.all<Text>("""
+      select md5((outcome, new_basin, basins, removed_links, obstacles, names_barrier, modeler_id)::text)
+      from merge_attempt where '/networks/' || network_id = {network} order by id
+      """)
+  }
+}
+
+// Coarsens the copy, and sends the same merges and refusals by hand to a copy of it.
+fn coarsen_beside_hand(draft: Str, body: Str) -> Reply {
+  (by_hand, previewed) = (copy_of(admin(), draft), post_preview(admin(), draft, body))
+  reply = post_coarsen(admin(), draft, body)
+  expect reply.status() == 200 and reply.body == previewed.body
+  for entry in entries_in(reply) {
+    expect json.decode<Report>(post_merge(admin(), by_hand, entry.basins, entry.new_basin).body)
+      == entry
+  }
+
+  for path in ["/model", "/trace"] {
+    expect admin().get(draft + path).body == admin().get(by_hand + path).body
+  }
+
+  expect saved_history(draft) == saved_history(by_hand) and dropped(draft) == dropped(by_hand)
+  reply
+}
+
+test "coarsenings agree with a plain model, with their previews, and with merging by hand" (
+  seed: u32,
+) {
+  set_time_limit(120s)
+  with_server(() => {
+    var rng = random.new(seed)
+    var expected = Plain(plain.random_model(edit rng))
+    draft = copy_of(admin(), upload_model(expected.upload))
+    for _ in 0..2 {
+      before = expected.model()
+      limits = plain.random_limits(edit rng, before)
+      reply = coarsen_beside_hand(draft, request_for(limits))
+      expect entries_in(reply) == expected.coarsen("c", limits)
+      expect model_of(admin(), draft) == expected.model()
+      expect reply.int_at("basins_before") == before.basins.size
+      expect reply.int_at("basins_after") == expected.model().basins.size
+    }
+  })
+}
+
+// The basins b000 and up, with a dike between each two.
+fn all_diked(count: Size) -> Model {
+  var model = Model { levels: [0], basins: [] }
+  for at in 0..count {
+    id: Code = "b{at.zero_pad(3)}"
+    for other in model.basins {
+      model.links.push(Link {
+        id: "{id}-{other.id}",
+        kind: :barrier,
+        from: id,
+        to: other.id,
+        protected: true,
+      })
+    }
+
+    model.basins.push(Basin { id, area: 1, target_level: 0, storage: [1] })
+  }
+
+  model
+}
+
+test "a coarsening's refusals drop the same ones from a nearly full history as they would by hand" {
+  set_time_limit(120s)
+  with_server(() => {
+    var model = all_diked(3)
+    model.basins.push(Basin { id: "far", area: 1, target_level: 0, storage: [1] })
+    draft = copy_of(admin(), upload_model(model))
+    (without_dike, room) = each((1, 3), (1, 1), (1, 0), (4, 0))
+    refuse_often(admin(), draft, ["b000", "b001"], 10_000 - without_dike - room)
+    refuse_often(admin(), draft, ["b000", "far"], without_dike)
+    expect coarsen_beside_hand(draft, to_one_basin).int_at("refusals.size") == 3
+    expect dropped(draft) == 3 - room
+  })
+}
+
+test "a coarsening's refusals drop the same ones from 256 MiB of history as they would by hand" {
+  set_time_limit(120s)
+  with_server(() => {
+    draft = copy_of(admin(), upload_model(all_diked(3)))
+    add_refusal("x", 29_000)
+    _ = post_merge(admin(), draft, ["b000", "b001"], "c1")
+
+    // This leaves room for the first of the three new refusals.
+    (limit, large, small) = (256 << 20, stored_size(1), stored_size(2))
+    repeat_refusal(limit / large - 1)
+    repeat_refusal(limit % large / small - 2, 2)
+    _ = coarsen_beside_hand(draft, to_one_basin)
+    expect dropped(draft) == 1
+  })
+}
+
+test "a coarsening with more refusals than a history keeps lists them all, and keeps the last" {
+  set_time_limit(120s)
+  with_server(() => {
+    draft = copy_of(admin(), upload_model(all_diked(142)))
+    _ = post_merge(admin(), draft, ["b140", "b141"])
+    entries = entries_in(post_coarsen(admin(), draft))
+    expect entries.size == 10_011 and dropped(draft) == 12
+    expect names_in_history(draft) == List<Text>.filled(10_000, "c1")
+    expect history_of(draft) == entries[11..111]
+  })
+}
+
+test "when coarsenings race with each other, a merge and a copy, they take turns" {
+  set_time_limit(120s)
+  with_server(() => {
+    (ann, bo) = (add_account("ann"), add_account("bo"))
+    draft = copy_of(ann, upload(ann))
+    replies = simulate(only: [], () => tasks.map_index(4, at => match at {
+      0 => post_copy(bo, draft)
+      1 => post_merge(ann, draft, ["south", "east"], "c1")
+      else => post_coarsen(ann, draft)
+    }))
+
+    outlines = replies[2..].map(reply => outline(reply)).sorted()
+    if replies[1].status() == 201 {
+      expect outlines == [
+        "3 to 3; refused c3 of c2 town (dike)",
+        "4 to 3; merged c2 of c1 north (ditch); refused c3 of c2 town (dike)",
+      ]
+    } else {
+      expect replies[1].text_at("code") == "unknown_basin"
+      expect outlines == ["3 to 3; refused c3 of c1 c2 (dike)", outline_of_polder]
+    }
+
+    // The copy has the first few requests, and each of them whole.
+    second = "/networks/{replies[0].int_at("id")}"
+    (copied, whole) = (history_of(second), history_of(draft))
+    expect whole.size == 4 and copied == whole[..copied.size]
+    expect copied.size is 0 | 3 | 4 or (copied.size == 1 and replies[1].status() == 201)
+    expect model_of(bo, second).basins.size == 5 - copied.count(entry => entry.outcome == "merged")
+  })
+}
+
+const outline_of_polder: Str = "5 to 3; merged c1 of east town (culvert); merged c2 of north south (ditch); refused c3 of c1 c2 (dike)"
+
+test "whatever fails, a coarsening is saved whole or not at all, and its retry gets the first reply" {
+  set_time_limit(5m)
+  with_server(() => {
+    draft = copy_of(admin(), upload(admin()))
+    retrying = admin().with_header("idempotency-key", "k")
+    _ = simulate(() => post_coarsen(retrying, draft))
+
+    // One statement counts both, in case a commit is still on its way.
+    counts = test_db.rows("""
+      select (select count(*) from basin where network_id = 2) || ' ' || (select count(*) from merge_attempt)
+      """)
+    expect counts[0][0] == "5 0" or counts[0][0] == "3 3"
+
+    reply = post_coarsen(retrying, draft)
+    expect outline(reply) == outline_of_polder and history_of(draft) == entries_in(reply)
+    expect admin().get(draft).int_at("counts.basins") == 3
   })
 }
 
