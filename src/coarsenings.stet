@@ -5,7 +5,7 @@ import server/http { SignedIn }
 import server/row_ids { Id }
 import server/verbs { Verbs }
 import ./access { Modeler, Networks, Readable }
-import ./coarsen { Coarsened, Prefix, Report, coarsen }
+import ./coarsen { Coarsened, Made, Prefix, Refused, Report, coarsen }
 import ./grouping { BasinCount, Limits }
 import ./history { Attempt, RemovedLinks }
 import ./merges { group_in }
@@ -43,7 +43,11 @@ fn coarsen_copy(
   replaced = done.report.merges.flat_map(made => copy made.basins)
   added = Set.of(done.report.merges.map(made => copy made.new_basin))
   store.replace_part(edit tx, writable, replaced, done.model.part(added))
-  history.record_all(edit tx, writable, attempts_in(done.report, access.account_id(modeler)))
+
+  me = access.account_id(modeler)
+  merged = done.report.merges.map(made => merged_attempt(made, me))
+  refused = done.report.refusals.map(refusal => refused_attempt(refusal, me))
+  history.record_all(edit tx, writable, merged, refused)
   CoarsenReply { network: id, report: done.report }
 }
 
@@ -59,24 +63,26 @@ fn work_out(edit tx: Tx, rows: Readable, new: NewCoarsening) -> Coarsened {
   coarsen(model, history.former_ids(edit tx, rows), new.prefix, limits)
 }
 
-fn attempts_in(report: Report, modeler_id: Int) -> List<Attempt> {
-  merges = report.merges.map(made => Attempt {
+fn merged_attempt(made: Made, modeler_id: Int) -> Attempt {
+  Attempt {
     outcome: :merged,
     new_basin: made.new_basin,
     basins: made.basins,
     removed_links: json.AsText(RemovedLinks(copy made.removed_links)),
     obstacles: none,
     modeler_id,
-  })
+  }
+}
 
-  merges + report.refusals.map(refused => Attempt {
+fn refused_attempt(refused: Refused, modeler_id: Int) -> Attempt {
+  Attempt {
     outcome: :refused,
     new_basin: refused.new_basin,
     basins: refused.basins,
     removed_links: json.AsText(RemovedLinks([])),
     obstacles: json.AsText(copy refused.obstacles),
     modeler_id,
-  })
+  }
 }
 
 // A retry gets this reply for as long as the network is there.

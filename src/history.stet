@@ -55,14 +55,17 @@ pub fn record(edit tx: Tx, rows: Writable, attempt: Attempt) -> Entry {
 
 // Leaves what recording each in turn would. These refusals all name a barrier, so a full history
 // drops them last, and in order. That's why it's enough to make room once, for the last of them.
-pub fn record_all(edit tx: Tx, rows: Writable, attempts: [Attempt]) {
-  require attempts.all(attempt => attempt.outcome == :merged or attempt.names_barrier())
+pub fn record_all(edit tx: Tx, rows: Writable, merges: [Attempt], refusals: [Attempt]) {
+  require refusals.all(refusal => refusal.names_barrier())
 
-  _ = tx.insert_all(rows.merges, attempts)
-  if attempts.all(attempt => attempt.outcome == :merged) { return }
-  last = tx.one<Id<Merges>>(
-    "select id from {rows.merges} where outcome = 'refused' order by id desc limit 1"
-  )
+  _ = tx.insert_all(rows.merges, merges)
+  if refusals.is_empty() { return }
+
+  // There can be twenty times as many as a history keeps. The rest would only be deleted again.
+  latest = refusals.last_items(retention.max_refusals)
+  _ = tx.insert_all(rows.merges, latest)
+  count_dropped(edit tx, rows, refusals.size - latest.size)
+  last = tx.one<Id<Merges>>("select id from {rows.merges} order by id desc limit 1")
   drop_refusals_before(edit tx, rows, row.required(last))
 }
 
@@ -84,6 +87,10 @@ fn drop_refusals_before(edit tx: Tx, rows: Writable, new: Id<Merges>) {
 
   // A history has too few refusals to need `store.among`.
   count = tx.execute_and_count("delete from {refusals} where id = any({ids})")
+  count_dropped(edit tx, rows, count)
+}
+
+fn count_dropped(edit tx: Tx, rows: Writable, count: Int) {
   tx.must_change("update {rows.network} set dropped_refusals = dropped_refusals + {count}")
 }
 

@@ -1,7 +1,7 @@
 // Which of its refusals a full history drops.
 import sql { Row }
 
-const max_refusals = 10_000
+pub const max_refusals = 10_000
 const max_refusal_bytes = 256 << 20
 
 // A later refusal has a higher id.
