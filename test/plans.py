@@ -5,52 +5,13 @@ Postgres chooses its plans by the rows that it has seen, and a bad one can take 
 """
 import os
 import sys
-import time
 
 sys.path.insert(0, os.path.join(os.path.dirname(os.path.realpath(__file__)), "lib"))
-from service import call, copy_of, row_of_basins, running, sql, upload
-
-BASINS = 25_000
-LARGE = row_of_basins(count=BASINS, levels=1, steps=1)
-TABLES = "network, basin, link, gauge, scenario, rain, merge_attempt"
+from pasts import BASINS, LARGE, compare_with_new_database
+from service import call, copy_of, upload
 
 
-def use_small_networks():
-    for _ in range(6):
-        draft = copy_of(upload(row_of_basins(count=5, levels=1, steps=1)))
-        call(201, "POST", draft + "/merges", {"basins": ["b0", "b1"], "new_basin": "new"})
-        call(200, "GET", draft + "/trace/new")
-        call(204, "DELETE", draft)
-
-
-def add_networks_of_one_link():
-    for _ in range(300):
-        upload(row_of_basins(count=2, levels=1, steps=1))
-
-
-def add_network_of_parallel_links():
-    model = row_of_basins(count=2, levels=1, steps=1)
-    model["links"] = [{"id": f"c{n}", "kind": "channel", "from": "b0", "to": "b1"} for n in range(20_000)]
-    upload(model)
-
-
-def add_and_delete_large_network():
-    original = upload(LARGE)
-    draft = copy_of(original)
-    upload(row_of_basins(count=2, levels=1, steps=1))  # It keeps the emptied tables from shrinking.
-    for network in [draft, original]:
-        call(204, "DELETE", network)
-
-
-def time_each_route():
-    seconds = {}
-
-    def timed(name, request):
-        started = time.monotonic()
-        reply = request()
-        seconds[name] = time.monotonic() - started
-        return reply
-
+def each_route(timed):
     original = timed("upload", lambda: upload(LARGE))
     draft = timed("copy", lambda: copy_of(original))
     merge = {"basins": [f"b{n}" for n in range(BASINS * 2 // 3)], "new_basin": "new"}
@@ -59,21 +20,6 @@ def time_each_route():
         timed(f"GET {path}", lambda: call(200, "GET", draft + path))
     timed("delete copy", lambda: call(204, "DELETE", draft))
     timed("delete upload", lambda: call(204, "DELETE", original))
-    return seconds
 
 
-with running():
-    allowed = 2 * sum(time_each_route().values())
-
-problems = []
-for fill in [use_small_networks, add_networks_of_one_link, add_network_of_parallel_links, add_and_delete_large_network]:
-    with running():
-        sql("delete from network")
-        sql(f"vacuum full {TABLES}")
-        fill()
-        sql(f"vacuum analyze {TABLES}")
-        use_small_networks()  # Postgres keeps a statement's plan once it has run five times.
-        for route, took in time_each_route().items():
-            if took > allowed:
-                problems.append(f"after {fill.__name__}: {route} took {took:.0f} s, and may take {allowed:.0f} s")
-assert not problems, "\n".join(problems)
+compare_with_new_database(each_route)

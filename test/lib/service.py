@@ -11,6 +11,8 @@ from decimal import Decimal
 URL = os.environ["URL"]
 TOKEN = "the-admin-token-for-scripts"
 MAX_BODY = 16 << 20
+CHANNEL = {"kind": "channel"}
+DIKE = {"kind": "barrier", "protected": True}
 
 
 def encode(body):
@@ -56,6 +58,18 @@ def download(network):
 
 def copy_of(network):
     return f"/networks/{call(201, 'POST', network + '/copies', {'name': 'Coarse'})['id']}"
+
+
+def coarsen(draft, request):
+    """Returns the reply, which has to be the preview's, and leave the upload's area and storage."""
+    previewed = call(200, "POST", draft + "/coarsen/preview", request)
+    report = call(200, "POST", draft + "/coarsen", request)
+    assert report == previewed
+    after = call(200, "GET", draft)
+    before = call(200, "GET", f"/networks/{after['original_id']}")
+    assert after["counts"]["basins"] == report["basins_after"]
+    assert (after["total_area"], after["total_storage"]) == (before["total_area"], before["total_storage"])
+    return report
 
 
 def history(network):
@@ -114,6 +128,15 @@ def merge_all_but_last(model):
     assert len(list(history(draft))) == small_merges + 2
     call(204, "DELETE", draft)
     call(204, "DELETE", original)
+
+
+def linked_basins(ids, links):
+    """Each basin has the area 1. A link is its two ends, and CHANNEL or DIKE."""
+    return {
+        "levels": [0],
+        "basins": [{"id": id, "area": 1, "target_level": 0, "storage": [1]} for id in ids],
+        "links": [{"id": f"{n:x}", "from": a, "to": b, **kind} for n, (a, b, kind) in enumerate(links)],
+    }
 
 
 def row_of_basins(count, levels, steps):

@@ -1,0 +1,37 @@
+#!/usr/bin/env python3
+"""Coarsens a region of 5,000 basins in seconds, and a row of 100,000."""
+import os
+import random
+import sys
+import time
+
+sys.path.insert(0, os.path.join(os.path.dirname(os.path.realpath(__file__)), "lib"))
+from service import CHANNEL, DIKE, coarsen, copy_of, linked_basins, running, upload
+
+
+def coarsen_region():
+    rng, width, ids = random.Random(1), 72, [f"b{n}" for n in range(5_000)]
+    neighbors = [*zip(ids, ids[1:]), *zip(ids, ids[width:])]
+    model = linked_basins(ids, [(a, b, DIKE if rng.random() < 0.03 else CHANNEL) for a, b in neighbors])
+    for basin in model["basins"]:
+        basin["area"] = rng.randint(1, 100)
+    draft = copy_of(upload(model))
+
+    started = time.monotonic()
+    report = coarsen(draft, {"prefix": "c", "target_basins": 324})
+    assert time.monotonic() - started < 10
+    assert report["basins_after"] == 324 and report["refusals"]
+
+
+def coarsen_row():
+    ids = [f"b{n:05}" for n in range(100_000)]
+    draft = copy_of(upload(linked_basins(ids, [(a, b, CHANNEL) for a, b in zip(ids, ids[1:])])))
+    report = coarsen(draft, {"prefix": "c", "max_area": 4})
+    assert (report["basins_before"], report["basins_after"]) == (100_000, 25_000)
+    merges = [(merge["new_basin"], merge["basins"]) for merge in report["merges"]]
+    assert merges == [(f"c{n + 1}", ids[4 * n : 4 * n + 4]) for n in range(25_000)]
+
+
+with running():
+    coarsen_region()
+    coarsen_row()
