@@ -94,6 +94,10 @@ fn main() {
   // Copying a large network takes seconds, and serializable copies kept conflicting until they were
   // rejected. So each change begins by locking its network, with a function from access.stet.
   var opened = db.open_from_settings(db.all_read_committed())
+
+  // The largest coarsening keeps its core's transactions waiting for over a second, and on a busy
+  // machine for more than the usual 3 s. A retry only waits 10 s for one that has stalled.
+  opened.idle_transaction_timeout = 10s
   opened.migrate<database.Migrations>()
 
   // Up to four cores serve requests. They share what's created above, and the database's
