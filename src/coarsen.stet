@@ -18,6 +18,10 @@ pub data Report is Json {
   refusals: List<Refused>,
 }
 
+pub fn Report.merged_ids(self) -> List<Code> { @merges.flat_map(made => copy made.basins) }
+
+pub fn Report.new_ids(self) -> Set<Code> { Set.of(@merges.map(made => copy made.new_basin)) }
+
 pub data Coarsened { model: Model, report: Report }
 
 // `model` is a whole network, in the order of a download. `former_ids` are the basins that it once

@@ -28,6 +28,12 @@ data NewCoarsening {
 NewCoarsening is Json
 
 fn preview(reader: SignedIn<Text>, edit tx: Tx, id: Id<Networks>, new: NewCoarsening) -> Report {
+  claim if succeeds {
+    any work_out(_, rows, asked) returned done {
+      access.gave_readable(id, rows) and asked == new and done.report == result
+    }
+  }
+
   work_out(edit tx, access.readable(reader, id), new).report
 }
 
@@ -37,12 +43,37 @@ fn coarsen_copy(
   id: Id<Networks>,
   new: NewCoarsening,
 ) -> CoarsenReply {
+  // Nothing is read until the network in the path is locked. It's then worked out as a preview is.
+  claim before access.readable(_, _) { access.lock_own_copy(_, _, id) returned _ }
+  claim before work_out(_, rows, asked) { access.gave_readable(id, rows) and asked == new }
+
+  // The basins that it merged are replaced, by the new ones and all that's attached to those.
+  claim before store.replace_part(_, rows, ids, saved) {
+    access.gave_writable(id, rows) and any work_out(_, _, _) returned done {
+      ids == done.report.merged_ids() and saved == done.model.part(done.report.new_ids())
+    }
+  }
+
+  // The history and the reply say what really happened.
+  claim before history.record_all(_, rows, merged, refused) {
+    access.gave_writable(id, rows)
+      and any work_out(_, _, _) returned done { are_entries_of(done.report, merged, refused) }
+  }
+
+  claim if succeeds {
+    store.replace_part returned _
+      and history.record_all returned _
+      and any work_out(_, _, _) returned done { done.report == result.report }
+  }
+
+  claim work_out.calls.size <= 1
+  claim store.replace_part.calls.size <= 1 and history.record_all.calls.size <= 1
+
   access.lock_own_copy(modeler, edit tx, id)
   done = work_out(edit tx, access.readable(modeler.caller, id), new)
   writable = access.writable(modeler, id)
-  replaced = done.report.merges.flat_map(made => copy made.basins)
-  added = Set.of(done.report.merges.map(made => copy made.new_basin))
-  store.replace_part(edit tx, writable, replaced, done.model.part(added))
+  part = done.model.part(done.report.new_ids())
+  store.replace_part(edit tx, writable, done.report.merged_ids(), part)
 
   me = access.account_id(modeler)
   merged = done.report.merges.map(made => merged_attempt(made, me))
@@ -51,7 +82,44 @@ fn coarsen_copy(
   CoarsenReply { network: id, report: done.report }
 }
 
+spec fn are_entries_of(report: Report, merged: [Attempt], refused: [Attempt]) -> Bool {
+  merged.size == report.merges.size
+    and refused.size == report.refusals.size
+    and (every at, made in report.merges {
+      merged[at].outcome == :merged
+        and merged[at].new_basin == made.new_basin
+        and merged[at].basins == made.basins
+        and merged[at].removed_links.value == RemovedLinks(made.removed_links)
+        and merged[at].obstacles is none
+    })
+    and every at, refusal in report.refusals {
+      refused[at].outcome == :refused
+        and refused[at].new_basin == refusal.new_basin
+        and refused[at].basins == refusal.basins
+        and refused[at].removed_links.value == RemovedLinks([])
+        and refused[at].obstacles is some(saved)
+        and saved.value == refusal.obstacles
+    }
+}
+
 fn work_out(edit tx: Tx, rows: Readable, new: NewCoarsening) -> Coarsened {
+  // What's coarsened is what was loaded, as the request asked.
+  claim before coarsen(model, former_ids, prefix, limits) {
+    (any store.load(_, from) returned loaded { identical(from, rows) and loaded == model })
+      and (any history.former_ids(_, from) returned ids {
+        identical(from, rows) and ids == former_ids
+      })
+      and prefix == new.prefix
+      and limits.max_area == new.max_area
+      and limits.target_basins == new.target_basins
+      and limits.keep_basins.keys() == new.keep_basins
+      and limits.keep_pumps == new.keep_pumps
+  }
+
+  claim if succeeds {
+    any coarsen(_, _, _, _) returned done { done == result }
+  }
+
   model = store.load(edit tx, rows)
   limits = Limits {
     max_area: new.max_area,
