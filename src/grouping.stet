@@ -1,5 +1,8 @@
 // Chooses which basins a coarsening merges. Basins and groups go by their places in the model's
 // list.
+part proofs/grouping
+
+import ./basins { total_area }
 import ./model { Area, Basin, Code, Level, Link, Model, SquareMeters }
 
 pub type BasinCount = Int where it >= 1
@@ -11,27 +14,155 @@ pub data Limits {
   keep_pumps: Bool = true,
 }
 
+pub spec fn must_keep(link: Link, limits: Limits) -> Bool {
+  link.protected == true or (limits.keep_pumps and link.kind == :pump)
+}
+
+pub spec fn group_area(basins: [Basin], homes: Map<Code, Size>, group: Size?) -> Int {
+  total_area(basins.filter(basin => homes.get(basin.id) == group))
+}
+
+// Each group has the number of one of its own basins, so those are counted.
+pub spec fn group_count(basins: [Basin], homes: Map<Code, Size>) -> Int {
+  range_list(0, basins.size).count(at => homes.get(basins[at].id) is some(group) and group == at)
+}
+
+pub spec fn runs_between(link: Link, homes: Map<Code, Size>, a: Size?, b: Size?) -> Bool {
+  (homes.get(link.from) == a and homes.get(link.to) == b)
+    or (homes.get(link.from) == b and homes.get(link.to) == a)
+}
+
+// Whether the groups that these two basins are in may join.
+pub spec fn may_join(
+  model: Model,
+  limits: Limits,
+  homes: Map<Code, Size>,
+  a: Basin,
+  b: Basin,
+) -> Bool {
+  (one, other) = (homes.get(a.id), homes.get(b.id))
+  one != other
+    and (any link in model.links { runs_between(link, homes, one, other) })
+    and a.target_level == b.target_level
+    and not (any link in model.links {
+      must_keep(link, limits) and runs_between(link, homes, one, other)
+    })
+    and not (limits.keep_basins.has(a.id) or limits.keep_basins.has(b.id))
+    and if limits.max_area is some(most) {
+      group_area(model.basins, homes, one) + group_area(model.basins, homes, other) <= most.units
+    }
+}
+
 // Returns the number of each basin's group. Ties go by the order of the model's basins.
 pub fn choose(model: Model, limits: Limits) -> Map<Code, Size> {
-  var places = Map<Code, Size>()
-  for at, basin in model.basins { places[basin.id] = at }
+  claim every basin in model.basins {
+    result.get(basin.id) is some(group)
+      and group < model.basins.size
+      and result.get(model.basins[group].id) == group
+  }
 
+  // No group of two or more is too large, or has a kept basin, a kept link or two target levels.
+  claim every a in model.basins {
+    every b in model.basins {
+      if a.id != b.id and result.get(a.id) == result.get(b.id) {
+        a.target_level == b.target_level
+          and not limits.keep_basins.has(a.id)
+          and if limits.max_area is some(most) {
+            group_area(model.basins, result, result.get(a.id)) <= most.units
+          }
+      }
+    }
+  }
+
+  claim every link in model.links {
+    if must_keep(link, limits) and link.from != link.to {
+      result.get(link.from) != result.get(link.to)
+    }
+  }
+
+  // It never goes past the target, and only stops short of it if no two groups may join.
+  claim group_count(model.basins, result) >= min(limits.target_basins else 1, model.basins.size)
+  claim if group_count(model.basins, result) > (limits.target_basins else 1) {
+    every a in model.basins {
+      every b in model.basins { not may_join(model, limits, result, a, b) }
+    }
+  }
+
+  places = places_of(model.basins)
   borders = borders_of(model.links, places, limits)
-  var groups = Groups(model.basins, limits), count = model.basins.size
+  groups = grow(model.basins, borders, limits)
+  homes = Map.of(model.basins, basin => (copy basin.id, groups.homes[places[basin.id]]))
+  prove names_homes(homes, groups.homes, places)
+  proof same_areas(model.basins, places, groups.homes, homes)
+  proof same_count(model.basins, places, groups.homes, homes)
+  proof same_neighbors(model, limits, places, borders, groups.homes, homes)
+  prove every i, a in model.basins {
+    every j, b in model.basins {
+      if may_join(model, limits, homes, a, b) {
+        can_join(groups, borders, limits, groups.homes[i], groups.homes[j])
+      }
+    }
+  } by {
+    prove homes.get(a.id) == groups.homes[i] and homes.get(b.id) == groups.homes[j]
+    prove group_area(model.basins, homes, groups.homes[i])
+      == groups.all[groups.homes[i]].rank.area.units
+    prove group_area(model.basins, homes, groups.homes[j])
+      == groups.all[groups.homes[j]].rank.area.units
+  }
+
+  homes
+}
+
+fn places_of(basins: [Basin]) -> Map<Code, Size> {
+  claim are_places(result, basins)
+
+  var places = Map<Code, Size>()
+  for at, basin in basins {
+    invariant are_places(places, basins[..at])
+
+    if places.has(basin.id) { panic("no two basins share an id") }
+    places[basin.id] = at
+  }
+
+  places
+}
+
+fn grow(basins: [Basin], borders: [List<Border>], limits: Limits) -> Groups {
+  proved require are_mutual(borders, basins.size)
+  claim is_sound(result, basins, limits)
+  claim keeps_borders(result.homes, borders)
+  claim live_count(result.homes) >= min(limits.target_basins else 1, basins.size)
+  claim if live_count(result.homes) > (limits.target_basins else 1) {
+    every a in 0..basins.size { is_final(result, borders, limits, a) }
+  }
+
+  var groups = Groups(basins, limits), count = basins.size
   var queue = Heap.of(groups.all.map(group => group.rank), (a, b) => a < b)
 
   // Groups only grow, so one that can't join another never will, and needn't be queued again.
   while count > (limits.target_basins else 1) {
+    invariant is_sound(groups, basins, limits)
+    invariant keeps_borders(groups.homes, borders)
+    invariant count == live_count(groups.homes)
+      and count >= min(limits.target_basins else 1, basins.size)
+    invariant every a in 0..basins.size {
+      queue.items().has(groups.all[a].rank) or is_final(groups, borders, limits, a)
+    }
+
     rank = queue.pop((a, b) => a < b) else break
     least = groups.homes[rank.first]
     if groups.all[least].rank != rank { continue }  // It has grown since it was queued.
     partner = groups.least_partner(least, borders, limits) else continue
+    spec before = groups
     groups.join(least, partner)
+    proof join_stays_sound(before, groups, basins, limits, least, partner)
+    proof join_keeps_borders(before, groups, basins, borders, limits, least, partner)
+    proof final_stays_final(before, groups, basins, borders, limits, least, partner)
     queue.push(groups.all[partner].rank, (a, b) => a < b)
     count -= 1
   }
 
-  Map.of(model.basins, basin => (copy basin.id, groups.homes[places[basin.id]]))
+  groups
 }
 
 // A link, as it's seen from one end. One that's kept can't end up inside a group.
@@ -39,8 +170,14 @@ data Border { other: Size, is_kept: Bool }
 
 // Returns each basin's borders.
 fn borders_of(links: [Link], places: Map<Code, Size>, limits: Limits) -> List<List<Border>> {
+  claim are_mutual(result, places.size)
+  claim are_borders(result, links, places, limits)
+
   var borders = List.filled(places.size, List<Border>())
-  for link in links {
+  for done, link in links {
+    invariant are_mutual(borders, places.size)
+      and are_borders(borders, links[..done], places, limits)
+
     (from, to) = (places[link.from], places[link.to])
     is_kept = link.is_protected() or (limits.keep_pumps and link.kind == :pump)
     borders[from].push(Border { other: to, is_kept })
@@ -60,6 +197,9 @@ data Group { rank: Rank, target_level: Level, is_kept: Bool, members: List<Size>
 data Groups { all: List<Group>, homes: List<Size> }
 
 fn Groups.new(basins: [Basin], limits: Limits) -> Groups {
+  claim is_sound(result, basins, limits)
+  claim every at, home in result.homes { home == at }
+
   Groups {
     all: List.filled_by(basins.size, at => Group {
       rank: Rank { area: basins[at].area, first: at },
@@ -80,33 +220,68 @@ fn go_together(a: Group, b: Group, limits: Limits) -> Bool {
 
 // Returns the least group that this one may join.
 fn Groups.least_partner(self, group: Size, borders: [List<Border>], limits: Limits) -> Size? {
-  var barred = Set<Size>()
-  for member in @all[group].members {
-    for border in borders[member] {
-      if border.is_kept { barred.add(@homes[border.other]) }
-    }
-  }
+  proved require lists_members(self) and are_mutual(borders, @homes.size) and group < @homes.size
+  claim if result is some(partner) { can_join(self, borders, limits, group, partner) }
+  claim if result is none { is_final(self, borders, limits, group) }
 
-  var least: Size? = none
-  for member in @all[group].members {
-    for border in borders[member] {
-      other = @homes[border.other]
-      if other == group or (least is some(best) and @all[best].rank <= @all[other].rank) {
-        continue
-      }
-
-      if go_together(@all[group], @all[other], limits) and not barred.has(other) { least = other }
-    }
-  }
-
-  least
+  neighbors = @neighbors(group, borders)
+  partners = neighbors.keys()
+    .filter(other => not neighbors[other] and go_together(@all[group], @all[other], limits))
+  copy partners.min_by(other => @all[other].rank)
 }
 
-// This and `least_partner` only visit the smaller group's members. Its area then at least doubles,
+// Returns each group that borders this one, and whether any of those borders is kept.
+fn Groups.neighbors(self, group: Size, borders: [List<Border>]) -> Map<Size, Bool> {
+  proved require lists_members(self) and are_mutual(borders, @homes.size) and group < @homes.size
+  claim every other: Size {
+    result.has(other) == (other != group and meets(@homes, borders, group, other, false))
+      and (result.get(other) == true)
+        == (other != group and meets(@homes, borders, group, other, true))
+  }
+
+  var neighbors = Map<Size, Bool>()
+  for done, member in @all[group].members {
+    invariant lists_neighbors(neighbors, @homes, borders, group)
+    invariant every earlier in @all[group].members[..done] {
+      covers(neighbors, @homes, borders[earlier], group)
+    }
+
+    for at, border in borders[member] {
+      invariant lists_neighbors(neighbors, @homes, borders, group)
+      invariant every earlier in @all[group].members[..done] {
+        covers(neighbors, @homes, borders[earlier], group)
+      }
+
+      invariant covers(neighbors, @homes, borders[member][..at], group)
+
+      other = @homes[border.other]
+      if other != group {
+        neighbors[other] = border.is_kept or neighbors.get(other) == true
+      }
+    }
+  }
+
+  neighbors
+}
+
+// This and `neighbors` only visit the smaller group's members. Its area then at least doubles,
 // so no basin is visited more than about 50 times, whatever the network's shape.
 fn Groups.join(edit self, smaller: Size, larger: Size) {
+  proved require lists_members(self)
+    and smaller != larger
+    and smaller < @homes.size
+    and larger < @homes.size
+  claim is_join(old self, self, smaller, larger)
+
   (moved, rank) = (replace(edit @all[smaller].members, []), @all[smaller].rank)
-  for member in moved { @homes[member] = larger }
+  for done, member in moved {
+    invariant @homes.size == (old @homes).size and every at, home in @homes {
+      home == if moved[..done].has(at) { larger } else { (old @homes)[at] }
+    }
+
+    @homes[member] = larger
+  }
+
   edit group = @all[larger]
   group.members.extend(moved)
   group.rank = Rank { area: group.rank.area + rank.area, first: min(group.rank.first, rank.first) }
