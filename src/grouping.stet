@@ -136,12 +136,23 @@ fn grow(basins: [Basin], borders: [List<Border>], limits: Limits) -> Groups {
     every a in 0..basins.size { is_final(result, borders, limits, a) }
   }
 
+  // Each step takes the least group that may join another, and the least that it may join.
+  claim before Groups.join(now, a, b) {
+    can_join(now, borders, limits, a, b)
+      and (every other: Size {
+        comes_first(now, a, other) or is_final(now, borders, limits, other)
+      })
+      and every other: Size {
+        comes_first(now, b, other) or not can_join(now, borders, limits, a, other)
+      }
+  }
+
   var groups = Groups(basins, limits), count = basins.size
   var queue = Heap.of(groups.all.map(group => group.rank), (a, b) => a < b)
 
   // Groups only grow, so one that can't join another never will, and needn't be queued again.
   while count > (limits.target_basins else 1) {
-    invariant is_sound(groups, basins, limits)
+    invariant is_sound(groups, basins, limits) and is_heap(queue.items(), (a, b) => a < b)
     invariant keeps_borders(groups.homes, borders)
     invariant count == live_count(groups.homes)
       and count >= min(limits.target_basins else 1, basins.size)
@@ -222,7 +233,11 @@ fn go_together(a: Group, b: Group, limits: Limits) -> Bool {
 fn Groups.least_partner(self, group: Size, borders: [List<Border>], limits: Limits) -> Size? {
   proved require lists_members(self) and are_mutual(borders, @homes.size) and group < @homes.size
   claim if result is some(partner) { can_join(self, borders, limits, group, partner) }
-  claim if result is none { is_final(self, borders, limits, group) }
+  claim every other: Size {
+    if can_join(self, borders, limits, group, other) {
+      result is some(partner) and comes_first(self, partner, other)
+    }
+  }
 
   neighbors = @neighbors(group, borders)
   partners = neighbors.keys()

@@ -47,6 +47,7 @@ spec fn is_sound(groups: Groups, basins: [Basin], limits: Limits) -> Bool {
       and group.rank.area.units == area_at(basins, groups.homes, home)
       and group.rank.area > 0
       and groups.homes.get(group.rank.first) == home
+      and group.rank.first <= at
       and if home != at {
         not group.is_kept and if limits.max_area is some(most) { group.rank.area <= most }
       }
@@ -83,6 +84,16 @@ spec fn can_join(
 
 spec fn is_final(groups: Groups, borders: [List<Border>], limits: Limits, a: Size) -> Bool {
   every b: Size { not can_join(groups, borders, limits, a, b) }
+}
+
+spec fn comes_first(groups: Groups, a: Size, b: Size) -> Bool {
+  groups.all.get(a) is some(one)
+    and groups.all.get(b) is some(other)
+    and if one.rank.area == other.rank.area {
+      one.rank.first <= other.rank.first
+    } else {
+      one.rank.area < other.rank.area
+    }
 }
 
 spec fn is_join(before: Groups, after: Groups, smaller: Size, larger: Size) -> Bool {
