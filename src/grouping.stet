@@ -4,6 +4,7 @@ part proofs/grouping
 
 import ./basins { total_area }
 import ./model { Area, Basin, Code, Level, Link, Model, SquareMeters }
+import ./validity { has_basin }
 
 pub type BasinCount = Int where it >= 1
 
@@ -55,6 +56,8 @@ pub spec fn may_join(
 
 // Returns the number of each basin's group. Ties go by the order of the model's basins.
 pub fn choose(model: Model, limits: Limits) -> Map<Code, Size> {
+  claim model.basins.all_distinct(basin => basin.id)
+  claim every id, _ in result { has_basin(model.basins, id) }
   claim every basin in model.basins {
     result.get(basin.id) is some(group)
       and group < model.basins.size
