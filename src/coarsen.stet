@@ -90,6 +90,8 @@ pub fn coarsen(model: Model, former_ids: [Code], prefix: Prefix, limits: Limits)
     }
   }
 
+  claim shows_barriers(result.report.refusals, result.model, limits.keep_basins)
+
   // It never merges past the target.
   claim result.report.basins_before == model.basins.size
   claim result.report.basins_after == result.model.basins.size
@@ -270,20 +272,62 @@ fn reattach(model: Model, homes: Map<Code, Size>, results: Map<Size, Basin>) -> 
   }
 }
 
-// Returns a refusal for each pair of basins that only protected barriers keep from merging.
-fn refusals_in(model: Model, kept: Set<Code>, new_basin: Code) -> List<Refused> {
-  levels = Map.of(model.basins, basin => (copy basin.id, basin.target_level))
-  barriers = model.links
-    .filter(link => link.is_protected() and levels[link.from] == levels[link.to])
-    .filter(link => not kept.has(link.from) and not kept.has(link.to))
-    .group_by(link => ends_in_order(link))
-  barriers.keys().sorted().map(pair => Refused {
-    new_basin,
-    basins: pair,
-    obstacles: Obstacles { protected_barriers: barriers[pair] },
-  })
+spec fn barriers_between(links: [Link], a: Code, b: Code) -> [Link] {
+  links.filter(
+    link => link.protected == true
+      and ((link.from == a and link.to == b) or (link.from == b and link.to == a))
+  )
 }
 
-fn ends_in_order(link: Link) -> List<Code> {
-  if link.from < link.to { [link.from, link.to] } else { [link.to, link.from] }
+spec fn must_show(link: Link, basins: [Basin], kept: Set<Code>) -> Bool {
+  link.protected == true and not (kept.has(link.from) or kept.has(link.to)) and every a in basins {
+    every b in basins {
+      if a.id == link.from and b.id == link.to { a.target_level == b.target_level }
+    }
+  }
+}
+
+// Whether each refusal has all the protected barriers between its two basins, and none is left out.
+spec fn shows_barriers(refusals: [Refused], model: Model, kept: Set<Code>) -> Bool {
+  (every refusal in refusals {
+    refusal.basins is [a, b]
+      and not (kept.has(a) or kept.has(b))
+      and not refusal.obstacles.protected_barriers.is_empty()
+      and refusal.obstacles.protected_barriers == barriers_between(model.links, a, b)
+  })
+    and every link in model.links {
+      if must_show(link, model.basins, kept) {
+        any refusal in refusals { refusal.obstacles.protected_barriers.has(link) }
+      }
+    }
+}
+
+// Returns a refusal for each pair of basins that only protected barriers keep from merging.
+fn refusals_in(model: Model, kept: Set<Code>, new_basin: Code) -> List<Refused> {
+  claim shows_barriers(result, model, kept)
+
+  levels = Map.of(model.basins, basin => (copy basin.id, basin.target_level))
+  var barriers = Map<(Code, Code), List<Link>>()
+  for at, link in model.links {
+    invariant has_barriers(barriers, model.links[..at], levels, kept)
+
+    if not link.is_protected() or kept.has(link.from) or kept.has(link.to) { continue }
+    if levels[link.from] == levels[link.to] {
+      barriers.get_or_insert(ends_in_order(link), []).push(link)
+    }
+  }
+
+  pairs = barriers.keys().sorted()
+  refusals = pairs.map(pair => Refused {
+    new_basin,
+    basins: [pair.0, pair.1],
+    obstacles: Obstacles { protected_barriers: barriers[pair] },
+  })
+
+  proof no_barrier_is_missed(model, kept, levels, barriers, pairs, refusals)
+  refusals
+}
+
+fn ends_in_order(link: Link) -> (Code, Code) {
+  if link.from < link.to { (link.from, link.to) } else { (link.to, link.from) }
 }

@@ -2,6 +2,7 @@
 part of coarsen
 
 import /src/grouping { group_area, group_count }
+import /src/model { Level }
 
 spec fn members_of(basins: [Basin], homes: Map<Code, Size>, group: Size) -> [Basin] {
   basins.filter(basin => homes.get(basin.id) == group)
@@ -260,5 +261,65 @@ proof fn keeps_limits(
     members = members_of(model.basins, homes, group)
     prove members.all_distinct(member => member.id)
     prove if members.size >= 2 { members[0].id != members[1].id }
+  }
+}
+
+// ## Refusals
+
+spec fn may_refuse(pair: (Code, Code), levels: Map<Code, Level>, kept: Set<Code>) -> Bool {
+  pair.0 <= pair.1
+    and not (kept.has(pair.0) or kept.has(pair.1))
+    and levels.get(pair.0) == levels.get(pair.1)
+}
+
+spec fn has_barriers(
+  barriers: Map<(Code, Code), List<Link>>,
+  links: [Link],
+  levels: Map<Code, Level>,
+  kept: Set<Code>,
+) -> Bool {
+  (every pair, list in barriers { may_refuse(pair, levels, kept) and list.size > 0 })
+    and (every pair: (Code, Code) {
+      if may_refuse(pair, levels, kept) {
+        (barriers.get(pair) else []) == barriers_between(links, pair.0, pair.1)
+      }
+    })
+    and every link in links {
+      if link.protected == true and not (kept.has(link.from) or kept.has(link.to)) {
+        levels.has(link.from) and levels.has(link.to)
+      }
+    }
+}
+
+proof fn no_barrier_is_missed(
+  model: Model,
+  kept: Set<Code>,
+  levels: Map<Code, Level>,
+  barriers: Map<(Code, Code), List<Link>>,
+  pairs: [(Code, Code)],
+  refusals: [Refused],
+) {
+  require every id, level in levels {
+    any basin in model.basins { basin.id == id and basin.target_level == level }
+  }
+
+  require has_barriers(barriers, model.links, levels, kept)
+  require every pair, _ in barriers { pairs.has(pair) }
+  require refusals.size == pairs.size and every at, pair in pairs {
+    barriers.get(pair) == refusals[at].obstacles.protected_barriers
+  }
+
+  claim every link in model.links {
+    if must_show(link, model.basins, kept) {
+      any refusal in refusals { refusal.obstacles.protected_barriers.has(link) }
+    }
+  } by {
+    if must_show(link, model.basins, kept) {
+      pair = if link.from < link.to { (link.from, link.to) } else { (link.to, link.from) }
+      prove may_refuse(pair, levels, kept)
+      prove barriers_between(model.links, pair.0, pair.1).has(link)
+      prove barriers.get(pair) is some(list) and list.has(link)
+      prove pairs.has(pair)
+    }
   }
 }
