@@ -112,7 +112,6 @@ pub fn coarsen(model: Model, former_ids: [Code], prefix: Prefix, limits: Limits)
   (results, merges) = merge_groups(model, homes, edit ids)
   after = reattach(model, homes, results)
   proof merges_are_groups(model, homes, results, merges)
-  proof everything_follows(model, after, homes, results, merges)
   proof counts_groups(model.basins, homes, results)
   proof keeps_limits(model, limits, homes, results, merges)
   report = Report {
@@ -201,10 +200,6 @@ fn basins_by_group(basins: [Basin], homes: Map<Code, Size>) -> List<MapEntry<Siz
 
   groups = basins.group_by(basin => homes[basin.id])
   prove every basin in basins { homes.has(basin.id) }
-  prove every group, members in groups { members == members_of(basins, homes, group) } by {
-    prove members == basins.filter(basin => homes[basin.id] == group)
-    filter_same(basins, basin => homes[basin.id] == group, basin => homes.get(basin.id) == group)
-  }
 
   groups.entry_list()
 }

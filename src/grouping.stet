@@ -121,6 +121,7 @@ fn places_of(basins: [Basin]) -> Map<Code, Size> {
 
   var places = Map<Code, Size>()
   for at, basin in basins {
+    // The prover can do without this, but `choose` then needs a long search.
     invariant are_places(places, basins[..at])
 
     if places.has(basin.id) { panic("no two basins share an id") }
@@ -265,6 +266,7 @@ fn Groups.neighbors(self, group: Size, borders: [List<Border>]) -> Map<Size, Boo
     }
 
     for at, border in borders[member] {
+      // What the outer loop keeps, and this member's borders so far.
       invariant lists_neighbors(neighbors, @homes, borders, group)
       invariant every earlier in @all[group].members[..done] {
         covers(neighbors, @homes, borders[earlier], group)

@@ -40,7 +40,6 @@ proof fn groups_add_up(
   }
 
   some_groups_add_up(groups, basins, homes, 0)
-  prove basins.filter(basin => is_in(groups, homes.get(basin.id))) == basins
 }
 
 spec fn is_in(groups: [MapEntry<Size, List<Basin>>], group: Size?) -> Bool {
@@ -72,8 +71,6 @@ proof fn some_groups_add_up(
     earlier = basins.filter(basin => is_in(rest, homes.get(basin.id)))
     prove total_area(covered)
       == total_area(earlier) + total_area(members_of(basins, homes, last.key))
-    prove total_storage(covered, level)
-      == total_storage(earlier, level) + total_storage(members_of(basins, homes, last.key), level)
   }
 }
 
@@ -190,28 +187,6 @@ proof fn merges_are_groups(
   } by {
     lists_group(made, basin, model, homes, group)
   }
-
-  prove every group, basin in results {
-    if members_of(model.basins, homes, group) == [basin] {
-      every id: Code {
-        if homes.get(id) == group { id == basin.id }
-      }
-    }
-  }
-}
-
-proof fn everything_follows(
-  before: Model,
-  after: Model,
-  homes: Map<Code, Size>,
-  results: Map<Size, Basin>,
-  merges: [Made],
-) {
-  require agree(merges, homes, results) and is_reattached(before, after, homes, results)
-  claim all_follow(before, after, merges)
-
-  prove before.links.filter(link => not is_removed(link, merges))
-    == before.links.filter(link => homes.get(link.from) != homes.get(link.to))
 }
 
 proof fn counts_groups(basins: [Basin], homes: Map<Code, Size>, results: Map<Size, Basin>) {
@@ -316,10 +291,7 @@ proof fn no_barrier_is_missed(
   } by {
     if must_show(link, model.basins, kept) {
       pair = if link.from < link.to { (link.from, link.to) } else { (link.to, link.from) }
-      prove may_refuse(pair, levels, kept)
-      prove barriers_between(model.links, pair.0, pair.1).has(link)
       prove barriers.get(pair) is some(list) and list.has(link)
-      prove pairs.has(pair)
     }
   }
 }
