@@ -121,9 +121,6 @@ fn places_of(basins: [Basin]) -> Map<Code, Size> {
 
   var places = Map<Code, Size>()
   for at, basin in basins {
-    // The prover can do without this, but `choose` then needs a long search.
-    invariant are_places(places, basins[..at])
-
     if places.has(basin.id) { panic("no two basins share an id") }
     places[basin.id] = at
   }
