@@ -3,7 +3,8 @@
 An HTTP service on Postgres that makes a drainage model coarser. A modeler uploads a network of
 basins, copies it, and merges neighboring basins of the copy. The service adds up their land and
 storage, removes the links between them, and reattaches the other links, the gauges and the rain.
-Reviewers can trace each new basin to its originals, and see what prevented a merge.
+Reviewers can trace each new basin to its originals, and see what prevented a merge. The service can
+also choose the groups, and coarsen a whole network in one request.
 
 ## Running it
 
@@ -35,6 +36,12 @@ Then review it, and give a colleague an account:
     api /accounts --json '{"name": "Rex", "role": "reviewer"}'
     api /accounts/2/token -X POST
 
+Or let the service choose. This previews a coarsening of the upload, and then makes it in a new copy:
+
+    api /networks/1/coarsen/preview --json '{"prefix": "c", "target_basins": 1}'
+    api /networks/1/copies --json '{"name": "Coarser"}'
+    api /networks/3/coarsen --json '{"prefix": "c", "target_basins": 1}'
+
 ## Routes
 
 A `reviewer` may read, a `modeler` may also write, and an `admin` may also manage accounts.
@@ -48,6 +55,8 @@ A `reviewer` may read, a `modeler` may also write, and an `admin` may also manag
 | `POST /networks/:id/copies` | Makes a copy of your own, from `{name}` |
 | `DELETE /networks/:id` | Deletes a network of your own |
 | `POST /networks/:id/merges` | Merges `{basins, new_basin}` in a copy of your own |
+| `POST /networks/:id/coarsen` | Chooses groups in a copy of your own, and merges them all |
+| `POST /networks/:id/coarsen/preview` | Says what that would do, and changes nothing. Any account may use it on any network |
 | `GET /networks/:id/merges` | Lists what was tried, oldest first. Filter by `outcome` (`merged` or `refused`) and `basin` |
 | `GET /networks/:id/trace` | Lists each basin with the ids of its originals |
 | `GET /networks/:id/trace/:basin` | Gives one basin, its originals in full, and the merges that made it |
@@ -67,6 +76,22 @@ A merge gets 201 with its `removed_links`, or 409 `merge_refused` with all of it
 `protected_barriers`, the `target_levels` if they differ, and the basins that are `unreachable` from
 the first one listed. Either way it's added to the copy's history. A full history drops earlier
 refusals to make room, and `dropped_refusals` says how many it has lost.
+
+A coarsening and its preview take these, of which `max_area` or `target_basins` is needed:
+
+| Field | What it is |
+|-|-|
+| `prefix` | An id of up to 50 characters. A new basin's id is this and a number |
+| `max_area` | The largest area that a new basin may have |
+| `target_basins` | How many basins are wanted. Missing it isn't an error |
+| `keep_basins` | Basins to leave unmerged, none by default. An unknown one gets 409 `unknown_basin` |
+| `keep_pumps` | Whether every pump has to survive, true by default |
+
+Both get 200 with `basins_before`, `basins_after`, the `merges`, and the `refusals` that show what
+protected barriers prevented. Each has its `new_basin` and `basins`, and its `removed_links` or
+`obstacles`. A coarsening adds them to the history in that order. [NOTES.md](NOTES.md) says how the
+groups are chosen. It takes under a second on 5,000 basins, and up to half a minute on the largest
+model.
 
 ## The model
 
@@ -107,6 +132,27 @@ Of the function that works out a merge, for every model and choice of basins:
 - Given an unused id, it leaves a valid model valid. So no two basins share an id, and every link,
   gauge and rain series is on a basin that exists.
 
+Of the function that chooses a coarsening's groups, for every model and request:
+
+- Each step takes the group of least area that may join another, and joins it to the least that it
+  may. A tie goes to the group whose first basin comes first in the model.
+- No group of two or more is larger than `max_area`, or has a kept basin, a kept pump, a protected
+  barrier or two target levels.
+- It never goes past `target_basins`. If it stops above that, or none is given, no two groups may join.
+
+Of the function that works out a coarsening from those groups:
+
+- The total area, and the total storage at each listed level, stay exactly the same.
+- It makes no basin larger than `max_area`, merges no kept basin, removes no kept pump or protected
+  barrier, and never merges past `target_basins`.
+- Just the links with both ends in one merge are removed, and that merge reports exactly those. Every
+  other link, gauge and rain series is kept, unchanged apart from following its basins.
+- The new ids are all different, and none is among the ids that it's told the network has or had.
+- Each refusal lists exactly the protected barriers between its two basins, of which there's at least
+  one. Every protected barrier between basins of one target level is listed, unless either is kept.
+
+That each group is connected is checked on every call, by the function that works out a merge.
+
 Of the check on an upload, and of tracing:
 
 - The check passes if, and only if, the model's parts fit together as
@@ -128,9 +174,13 @@ Of every route, including any that's added later:
   as the caller's own and found to be a copy. So no route can change an upload's contents.
 - A new network is only filled with a model that passed the check, or one that was loaded from a
   network.
-- Only the merge route replaces basins. It loads the basins that the request names, from the locked
-  network, checks that the new id is unused, and saves the merge's result in place of those same
-  basins. The entry that it records and returns has that merge's outcome, removed links and obstacles.
+- Only the merge and coarsen routes replace basins. The merge route loads the basins that the request
+  names, from the locked network, checks that the new id is unused, and saves the merge's result in
+  place of those same basins. The entry that it records and returns has that merge's outcome, removed
+  links and obstacles.
+- The coarsen route and its preview call the same function, on the network in the path and with the
+  request's limits, and return its report. The coarsen route locks the network first, saves from that
+  result, and passes just the report's merges and refusals to the history, in order.
 - The only other route that adds to a history is the one that makes a copy, which takes its
   source's, once.
 
@@ -163,10 +213,16 @@ gauge or rain is on, a pump's direction, or whether a merge was allowed.
 - That a download's numbers are in their shortest form, and that uploading it gives the same model.
 - Noticing that a history is full, finding its earlier refusals with their sizes and barriers, and
   deleting and counting the ones that were chosen.
+- That a coarsening leaves the same model, traces, history and `dropped_refusals` as merging by hand,
+  and is saved whole or not at all. That includes picking out the part of the model to save.
+- Finding the ids that a network once had, and taking the lowest number for a new one. The order of a
+  coarsening's merges and refusals, that no pair is refused twice or across target levels, and a
+  refusal's `new_basin`.
 - Signing in, roles, who owns a network, deleting one, and the quotas.
 - That writes take turns, and that one account's requests don't hold up another's.
 
-The tests compare the server's merges, refusals, models, history and traces with a plain model of the
-rules. They race writes with each other, start reads at every stage of a merge or a delete, crash the
-server during a merge, send the database writes that it has to refuse, and run models of the largest
-size. One script times each route on databases with different pasts. The scripts need `psql`.
+The tests compare the server's merges, coarsenings, refusals, models, history and traces with a plain
+model of the rules. They race writes with each other, start reads at every stage of a merge or a delete,
+crash the server during a merge and a coarsening, send the database writes that it has to refuse, and
+run models of the largest size. Two scripts time the routes on databases with different pasts. Those in
+slow/ aren't part of the gate. The scripts need `psql`.
