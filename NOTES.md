@@ -20,10 +20,12 @@ None.
 10. A coarsening happens whole or not at all. It leaves the same model, traces, history and
     `dropped_refusals` as sending its merges and refusals by hand, in order, and gives the same reply
     as a preview of the unchanged network. A preview changes nothing.
-11. A coarsening never makes a basin larger than `max_area`, merges a kept basin, or removes a kept
-    pump.
+11. A coarsening only joins two groups to more than `max_area` if one of them is a sliver, which is a
+    group under `min_area`. It never merges a kept basin, or removes a kept pump.
 12. A coarsening never merges past `target_basins`. If it stops above that, or none is given, no two
     of the remaining basins may join.
+13. Given `min_area`, a coarsening's `slivers` lists every resulting basin that's under it, and no
+    other. Without `min_area` nothing is a sliver, and the reply has no `slivers`.
 
 ## Other rules
 
@@ -62,7 +64,10 @@ None.
 - A reply of over 1 MiB isn't repeated for a retry, whether it's a refusal's or a coarsening's.
 - A coarsening starts with each basin as a group. Two groups may join if a link runs between them,
   they share a target level, no link between them is a protected barrier or a kept pump, neither is a
-  kept basin, and their areas add up to at most `max_area`.
+  kept basin, and either their areas add up to at most `max_area` or one of them is a sliver.
+- A sliver is let off `max_area` and nothing else. If another rule keeps it from its smallest neighbor,
+  it joins the smallest that it may. It's left over if there's none, if it's a kept basin, or once
+  `target_basins` is reached.
 - The group of least area that may join another goes first, and joins the least that it may. A tie
   goes to the group whose first id comes first. Ids are ordered as in a download, so c10 is before c2.
 - Each group of two or more is one merge, with its basins in id order. The merges go by their first
