@@ -1,4 +1,5 @@
 // The routes for coarsening a whole network, and for seeing first what that would do.
+import error
 import json { Json }
 import server/db { Tx }
 import server/http { SignedIn }
@@ -17,13 +18,17 @@ pub fn add_routes(edit router: http.Router<Text>) {
   router.query("POST /networks/:id/coarsen/preview", preview)
 }
 
+// A `where` can't name the field at fault, so `work_out` refuses a `min_area` that's on its own.
 data NewCoarsening {
   prefix: Prefix,
   max_area: Area? = none,
+  min_area: Area? = none,
   target_basins: BasinCount? = none,
   keep_basins: List<Code> = [],
   keep_pumps: Bool = true,
-} where max_area is not none or target_basins is not none, "needs max_area or target_basins"
+}
+  where max_area is not none or target_basins is not none or min_area is not none,
+    "needs max_area or target_basins"
 
 NewCoarsening is Json
 
@@ -111,6 +116,7 @@ fn work_out(edit tx: Tx, rows: Readable, new: NewCoarsening) -> Coarsened {
       })
       and prefix == new.prefix
       and limits.max_area == new.max_area
+      and limits.min_area == new.min_area
       and limits.target_basins == new.target_basins
       and limits.keep_basins.keys() == new.keep_basins
       and limits.keep_pumps == new.keep_pumps
@@ -120,9 +126,17 @@ fn work_out(edit tx: Tx, rows: Readable, new: NewCoarsening) -> Coarsened {
     any coarsen(_, _, _, _) returned done { done == result }
   }
 
+  if new.min_area is some(least) and not (new.max_area is some(most) and least <= most) {
+    fail error.with_field(
+      error.bad_request("needs a max_area that's at least as large"),
+      "min_area",
+    )
+  }
+
   model = store.load(edit tx, rows)
   limits = Limits {
     max_area: new.max_area,
+    min_area: new.min_area,
     target_basins: new.target_basins,
     keep_basins: group_in(model, new.keep_basins, "keep_basins"),
     keep_pumps: new.keep_pumps,

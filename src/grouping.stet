@@ -10,9 +10,14 @@ pub type BasinCount = Int where it >= 1
 
 pub data Limits {
   max_area: Area? = none,
+  min_area: Area? = none,
   target_basins: BasinCount? = none,
   keep_basins: Set<Code> = Set(),
   keep_pumps: Bool = true,
+}
+
+pub fn Limits.is_sliver(self, area: SquareMeters) -> Bool {
+  @min_area is some(least) and area < least
 }
 
 pub spec fn must_keep(link: Link, limits: Limits) -> Bool {
@@ -225,9 +230,10 @@ fn Groups.new(basins: [Basin], limits: Limits) -> Groups {
 
 // Whether two groups may join, as far as that doesn't depend on the links between them.
 fn go_together(a: Group, b: Group, limits: Limits) -> Bool {
+  is_too_large = limits.max_area is some(most) and a.rank.area + b.rank.area > most
   a.target_level == b.target_level
     and not (a.is_kept or b.is_kept)
-    and not (limits.max_area is some(most) and a.rank.area + b.rank.area > most)
+    and (not is_too_large or limits.is_sliver(a.rank.area) or limits.is_sliver(b.rank.area))
 }
 
 // Returns the least group that this one may join.

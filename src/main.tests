@@ -9,7 +9,7 @@ import server/db { Schema }
 import server/scenarios { Reply, TestClient, anonymous, as_user, kill, set_peer, start, wait }
 import server/test_db
 import ./grouping { Limits }
-import ./model { Basin, Code, Gauge, Link, Model, Rain }
+import ./model { Area, Basin, Code, Gauge, Link, Model, Rain }
 import ./obstacles { Obstacles }
 import ./plain { LinkPlan, LinkPlans, Plain, Report, Spot }
 import ./samples { polder, polder_upload }
@@ -860,7 +860,11 @@ fn set_up_modeler(name: Str) -> Customer {
   draft = copy_of(modeler, upload(modeler))
   _ = post_merge(modeler, draft, ["north", "south"])
   _ = post_preview(reviewer, draft, to_one_basin)
-  _ = post_coarsen(modeler, draft, `{"prefix":"c","target_basins":5}`)
+  _ = post_coarsen(
+    modeler,
+    draft,
+    `{"prefix":"c","target_basins":5,"max_area":9000,"min_area":9000}`,
+  )
   Customer {
     people: [modeler, reviewer],
     refused: [(reviewer, "POST PUT PATCH DELETE /* except /networks/:id/coarsen/preview")],
@@ -1289,6 +1293,7 @@ fn request_for(limits: Limits) -> Text {
   json.object()
     .text("prefix", "c")
     .put("max_area", limits.max_area)
+    .put("min_area", limits.min_area)
     .put("target_basins", limits.target_basins)
     .put("keep_basins", limits.keep_basins.keys())
     .put("keep_pumps", limits.keep_pumps)
@@ -1455,6 +1460,110 @@ test "whatever fails, a coarsening is saved whole or not at all, and its retry g
     reply = post_coarsen(retrying, draft)
     expect outline(reply) == outline_of_polder and history_of(draft) == entries_in(reply)
     expect admin().get(draft).int_at("counts.basins") == 3
+  })
+}
+
+// ## Slivers
+
+// Uploads basins of one target level, with the channels k1 and up, and a gauge on s.
+fn upload_areas(areas: [(Code, Area)], channels: [(Code, Code)]) -> Text {
+  var model = Model { levels: [0], basins: [], gauges: [Gauge { id: "g", basin: "s" }] }
+  for (id, area) in areas {
+    model.basins.push(Basin { id, area, target_level: 0, storage: [1] })
+  }
+
+  for at, (from, to) in channels {
+    model.links.push(Link { id: "k{at + 1}", kind: :channel, from, to })
+  }
+
+  upload_model(model)
+}
+
+fn upload_row(area_of_b: Area = 90) -> Text {
+  upload_areas([("a", 100), ("s", 1), ("b", area_of_b)], [("a", "s"), ("s", "b")])
+}
+
+fn coarsen_fresh_copy(original: Str, max_area: Area, min_area: Area?) -> Reply {
+  post_coarsen(admin(), copy_of(admin(), original), request_for(Limits { max_area, min_area }))
+}
+
+test "a sliver joins its smallest neighbor, even beyond the largest area" {
+  with_server(() => {
+    original = upload_row()
+    without = post_coarsen(admin(), copy_of(admin(), original), `{"prefix":"c","max_area":90}`)
+    expect without.body == `{"basins_before":3,"basins_after":3,"merges":[],"refusals":[]}`
+
+    (draft, body) = (copy_of(admin(), original), `{"prefix":"c","max_area":90,"min_area":5}`)
+    reply = post_coarsen(admin(), draft, body)
+    expect outline(reply) == "3 to 2; merged c1 of b s (k2)"
+    expect post_preview(add_account("rex", :reviewer), original, body).body == reply.body
+
+    model = model_of(admin(), draft)
+    expect model.basins[1] == Basin { id: "c1", area: 91, target_level: 0, storage: [2] }
+    expect model.gauges == [Gauge { id: "g", basin: "c1" }]
+    expect model.links == [Link { id: "k1", kind: :channel, from: "a", to: "c1" }]
+  })
+}
+
+test "a basin of exactly min_area isn't a sliver, and min_area may be as large as max_area" {
+  with_server(() => {
+    original = upload_row()
+    expect outline(coarsen_fresh_copy(original, 90, 1)) == "3 to 3"
+    expect coarsen_fresh_copy(original, 90, each(Area(1.01), Area(90))).body
+      == coarsen_fresh_copy(original, 90, 5).body
+  })
+}
+
+test "a sliver between two equal neighbors joins the one with the first id" {
+  with_server(() => {
+    expect outline(coarsen_fresh_copy(upload_row(100), 90, 5)) == "3 to 2; merged c1 of a s (k1)"
+  })
+}
+
+test "two slivers that have joined go on only if they're still a sliver" {
+  with_server(() => {
+    original = upload_areas(
+      [("a", 100), ("s", 2), ("t", 3), ("b", 90)],
+      [("a", "s"), ("s", "t"), ("t", "b")],
+    )
+
+    expect outline(coarsen_fresh_copy(original, 90, 5)) == "4 to 3; merged c1 of s t (k2)"
+    expect area_of_c1("/networks/2") == 5
+    expect outline(coarsen_fresh_copy(original, 90, 5.01)) == "4 to 2; merged c1 of b s t (k2 k3)"
+    expect area_of_c1("/networks/3") == 95
+  })
+}
+
+fn area_of_c1(network: Str) -> Area? {
+  model_of(admin(), network).basins.first_where(basin => basin.id == "c1")?.area
+}
+
+test "a basin that's already too large takes in several slivers, and nothing else" {
+  with_server(() => {
+    original =
+      upload_areas([("h", 200), ("s", 1), ("t", 2), ("u", 5)], [("h", "s"), ("h", "t"), ("h", "u")])
+
+    expect outline(coarsen_fresh_copy(original, 50, 5)) == "4 to 2; merged c1 of h s t (k1 k2)"
+    expect area_of_c1("/networks/2") == 203
+  })
+}
+
+test "min_area has to be an area, with a max_area that's at least as large" {
+  with_server(() => {
+    draft = copy_of(admin(), upload_row())
+    (route, before) = (draft + each("/coarsen", "/coarsen/preview"), model_of(admin(), draft))
+    for limits in [
+      `"min_area":5,"target_basins":1`,
+      `"min_area":5`,
+      `"max_area":90,"min_area":90.01`,
+      `"max_area":90,"min_area":0`,
+      `"max_area":90,"min_area":1.001`,
+    ] {
+      reply = admin().post(route, `{"prefix":"c",` + limits + "}")
+      expect reply.status() == 400 and reply.text_at("field") == "min_area"
+    }
+
+    expect model_of(admin(), draft) == before and entry_ids(draft).is_empty()
   })
 }
 

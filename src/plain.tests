@@ -82,6 +82,10 @@ pub fn random_limits(edit rng: random.Rng, model: Model) -> Limits {
     if rng.below(10) == 0 { limits.keep_basins.add(basin.id) }
   }
 
+  if limits.max_area is some(most) and rng.below(2) == 0 {
+    limits.min_area = SquareMeters.units(1 + rng.below(most.units))
+  }
+
   limits
 }
 
@@ -215,6 +219,11 @@ fn between(links: [Link], a: [Code], b: [Code]) -> List<Link> {
   )
 }
 
+fn Plain.is_sliver(self, group: [Code], limits: Limits) -> Bool {
+  limits.min_area is some(least) and @area_of(group) < least
+}
+
+// Whether `a` may go first, and join `b`.
 fn Plain.may_join(self, a: [Code], b: [Code], links: [Link], limits: Limits) -> Bool {
   joining = between(links, a, b)
   a != b
@@ -224,7 +233,9 @@ fn Plain.may_join(self, a: [Code], b: [Code], links: [Link], limits: Limits) -> 
       link => link.protected == true or (limits.keep_pumps and link.kind == :pump)
     )
     and not (a + b).any(id => limits.keep_basins.has(id))
-    and (limits.max_area is none or (limits.max_area is some(most) and @area_of(a + b) <= most))
+    and (@is_sliver(a, limits)
+      or limits.max_area is none
+      or (limits.max_area is some(most) and @area_of(a + b) <= most))
 }
 
 // Returns the final groups, with single basins, all in id order.
