@@ -20,6 +20,7 @@ pub data Report is Json {
   basins_after: Int,
   merges: List<Made>,
   refusals: List<Refused>,
+  slivers: List<Code>? = none,
 }
 
 pub fn Report.merged_ids(self) -> List<Code> { @merges.flat_map(made => copy made.basins) }
@@ -119,9 +120,15 @@ pub fn coarsen(model: Model, former_ids: [Code], prefix: Prefix, limits: Limits)
     basins_after: after.basins.size,
     merges,
     refusals: refusals_in(after, limits.keep_basins, ids.use_next()),
+    slivers: slivers_in(after.basins, limits),
   }
 
   Coarsened { model: after, report }
+}
+
+fn slivers_in(basins: [Basin], limits: Limits) -> List<Code>? {
+  if limits.min_area is none { return none }
+  basins.filter(basin => limits.is_sliver(basin.area)).map(basin => copy basin.id).sorted()
 }
 
 // No number below `number` gives an id that isn't taken.

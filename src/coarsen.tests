@@ -51,6 +51,7 @@ test "two coarsenings in a row do what a plain model's merges and refusals do" (
     limits = plain.random_limits(edit rng, model)
     done = coarsen(model, former_ids, "c", limits)
     expect done.report.entries() == expected.coarsen("c", limits)
+    expect done.report.slivers == expected.slivers(limits)
     expect done.report.basins_before == model.basins.size
     model = as_downloaded(done.model)
     expect model == expected.model() and done.report.basins_after == model.basins.size

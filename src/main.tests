@@ -1136,19 +1136,24 @@ fn entries_in(reply: Reply) -> List<Report> {
   )
 }
 
+data Leftovers is json.Json { slivers: List<Code>? = none }
+
+fn slivers_in(reply: Reply) -> List<Code>? { json.decode<Leftovers>(reply.body).slivers }
+
 fn history_of(network: Str) -> List<Report> {
   json.decode<List<Report>>(admin().get("{network}/merges?limit=100").json_at("items"))
 }
 
 // Gives the counts, then each merge with the links that it removed, and each refusal with its
-// barriers.
+// barriers. It ends with any list of slivers.
 fn outline(reply: Reply) -> Text {
   entries = entries_in(reply).map(entry => {
     links = entry.obstacles?.protected_barriers else entry.removed_links
     "; {entry.outcome} {entry.new_basin} of {entry.basins.join(" ")} ({links.map(link => copy link.id).join(" ")})"
   })
 
-  "{reply.int_at("basins_before")} to {reply.int_at("basins_after")}" + entries.join("")
+  slivers = slivers_in(reply).map(ids => "; slivers ({ids.join(" ")})") else ""
+  "{reply.int_at("basins_before")} to {reply.int_at("basins_after")}" + entries.join("") + slivers
 }
 
 test "a coarsening makes the merges of its preview, and records what the dike prevented" {
@@ -1342,6 +1347,7 @@ test "coarsenings agree with a plain model, with their previews, and with mergin
       reply = coarsen_beside_hand(draft, request_for(limits))
       expect entries_in(reply) == expected.coarsen("c", limits)
       expect model_of(admin(), draft) == expected.model()
+      expect slivers_in(reply) == expected.slivers(limits)
       expect reply.int_at("basins_before") == before.basins.size
       expect reply.int_at("basins_after") == expected.model().basins.size
     }
@@ -1495,7 +1501,7 @@ test "a sliver joins its smallest neighbor, even beyond the largest area" {
 
     (draft, body) = (copy_of(admin(), original), `{"prefix":"c","max_area":90,"min_area":5}`)
     reply = post_coarsen(admin(), draft, body)
-    expect outline(reply) == "3 to 2; merged c1 of b s (k2)"
+    expect outline(reply) == "3 to 2; merged c1 of b s (k2); slivers ()"
     expect post_preview(add_account("rex", :reviewer), original, body).body == reply.body
 
     model = model_of(admin(), draft)
@@ -1508,7 +1514,7 @@ test "a sliver joins its smallest neighbor, even beyond the largest area" {
 test "a basin of exactly min_area isn't a sliver, and min_area may be as large as max_area" {
   with_server(() => {
     original = upload_row()
-    expect outline(coarsen_fresh_copy(original, 90, 1)) == "3 to 3"
+    expect outline(coarsen_fresh_copy(original, 90, 1)) == "3 to 3; slivers ()"
     expect coarsen_fresh_copy(original, 90, each(Area(1.01), Area(90))).body
       == coarsen_fresh_copy(original, 90, 5).body
   })
@@ -1516,7 +1522,8 @@ test "a basin of exactly min_area isn't a sliver, and min_area may be as large a
 
 test "a sliver between two equal neighbors joins the one with the first id" {
   with_server(() => {
-    expect outline(coarsen_fresh_copy(upload_row(100), 90, 5)) == "3 to 2; merged c1 of a s (k1)"
+    expect outline(coarsen_fresh_copy(upload_row(100), 90, 5))
+      == "3 to 2; merged c1 of a s (k1); slivers ()"
   })
 }
 
@@ -1527,9 +1534,11 @@ test "two slivers that have joined go on only if they're still a sliver" {
       [("a", "s"), ("s", "t"), ("t", "b")],
     )
 
-    expect outline(coarsen_fresh_copy(original, 90, 5)) == "4 to 3; merged c1 of s t (k2)"
+    expect outline(coarsen_fresh_copy(original, 90, 5))
+      == "4 to 3; merged c1 of s t (k2); slivers ()"
     expect area_of_c1("/networks/2") == 5
-    expect outline(coarsen_fresh_copy(original, 90, 5.01)) == "4 to 2; merged c1 of b s t (k2 k3)"
+    expect outline(coarsen_fresh_copy(original, 90, 5.01))
+      == "4 to 2; merged c1 of b s t (k2 k3); slivers ()"
     expect area_of_c1("/networks/3") == 95
   })
 }
@@ -1543,8 +1552,44 @@ test "a basin that's already too large takes in several slivers, and nothing els
     original =
       upload_areas([("h", 200), ("s", 1), ("t", 2), ("u", 5)], [("h", "s"), ("h", "t"), ("h", "u")])
 
-    expect outline(coarsen_fresh_copy(original, 50, 5)) == "4 to 2; merged c1 of h s t (k1 k2)"
+    expect outline(coarsen_fresh_copy(original, 50, 5))
+      == "4 to 2; merged c1 of h s t (k1 k2); slivers ()"
     expect area_of_c1("/networks/2") == 203
+  })
+}
+
+test "the slivers that are left over are listed in id order, whether they're new or not" {
+  with_server(() => {
+    original = upload_areas([("a", 100), ("b", 4), ("s", 1), ("t", 2)], [("s", "t")])
+    expect outline(coarsen_fresh_copy(original, 50, 5))
+      == "4 to 3; merged c1 of s t (k1); slivers (b c1)"
+
+    // The new basin's id comes before b, though its first basin comes after.
+    body = `{"prefix":"A","max_area":50,"min_area":5}`
+    expect post_preview(admin(), original, body).json_at("slivers") == `["A1","b"]`
+  })
+}
+
+test "with no sliver in the network, min_area only adds an empty list to the reply" {
+  with_server(() => {
+    original = upload(admin())
+    without = coarsen_fresh_copy(original, 38_000, none).body
+    expect without == polder_coarsened.replace("\n", "")
+    expect coarsen_fresh_copy(original, 38_000, 5_000).body
+      == without.trim_suffix("}") + `,"slivers":[]}`
+  })
+}
+
+test "a sliver with only a dike to its neighbor is listed, the dike is shown, and a retry says so too" {
+  with_server(() => {
+    draft = copy_of(admin(), upload_model(all_diked(2)))
+    retrying = admin().with_header("idempotency-key", "k")
+    for _ in 0..2 {
+      expect outline(post_coarsen(retrying, draft, `{"prefix":"c","max_area":5,"min_area":5}`))
+        == "2 to 2; refused c1 of b000 b001 (b001-b000); slivers (b000 b001)"
+    }
+
+    expect entry_ids(draft) == [1]
   })
 }
 

@@ -254,6 +254,11 @@ pub fn Plain.groups(self, limits: Limits) -> List<List<Code>> {
   groups.sorted()
 }
 
+pub fn Plain.slivers(self, limits: Limits) -> List<Code>? {
+  least = try limits.min_area
+  @model().basins.filter(basin => basin.area < least).map(basin => copy basin.id)
+}
+
 fn Plain.unused_id(self, prefix: Str) -> Code {
   var number = 1
   loop {
