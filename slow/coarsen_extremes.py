@@ -19,10 +19,11 @@ def pairs_of(ids):
     return [(a, b, CHANNEL) for a, b in zip(ids[::2], ids[1::2])]
 
 
-def check(model, basins_after, refusals):
+def check(model, basins_after, refusals, slivers=0, **limits):
     draft = copy_of(upload(model))
     for _ in range(2):
-        report = coarsen(draft, {"prefix": "c" * 50, "target_basins": 1})
+        report = coarsen(draft, {"prefix": "c" * 50, "target_basins": 1, **limits})
+        assert len(report.get("slivers", [])) == slivers
         assert (report["basins_after"], len(report["refusals"])) == (basins_after, refusals)
     assert call(200, "GET", draft)["dropped_refusals"] == max(2 * refusals - 10_000, 0)
 
@@ -33,6 +34,12 @@ with running():
     check(linked_basins(ids, pairs_of(ids)), 95_000, 0)
     ids = names(140_000)
     check(linked_basins(ids, [(ids[0], other, CHANNEL) for other in ids[1:]]), 1, 0)
+
+    # One basin takes in the most slivers. Then the most are made, and the most are left as they were.
+    check(linked_basins(ids, [(ids[0], other, CHANNEL) for other in ids[1:]]), 1, 0, max_area=2, min_area=2)
+    ids = names(190_000)
+    check(linked_basins(ids, pairs_of(ids)), 95_000, 0, slivers=95_000, max_area=3, min_area=3)
+    check(linked_basins(names(310_000), []), 310_000, 0, slivers=310_000, max_area=2, min_area=2)
 
     # The most refusals, each between two new basins.
     ids = names(1_340)

@@ -1,5 +1,5 @@
 #!/usr/bin/env python3
-"""Coarsens a region of 5,000 basins in seconds, and a row of 100,000."""
+"""Coarsens a region of 5,000 basins in seconds, a row of 100,000, and a lake with 50,000 slivers."""
 import os
 import random
 import sys
@@ -32,6 +32,16 @@ def coarsen_row():
     assert merges == [(f"c{n + 1}", ids[4 * n : 4 * n + 4]) for n in range(25_000)]
 
 
+def clear_slivers():
+    shore, islands = [f"s{n:05}" for n in range(40_000)], [f"i{n}" for n in range(10_000)]
+    model = linked_basins(["lake", *shore, *islands], [("lake", id, CHANNEL) for id in shore])
+    model["basins"][0]["area"] = 100
+    report = coarsen(copy_of(upload(model)), {"prefix": "c", "max_area": 50, "min_area": 2})
+    assert [merge["basins"] for merge in report["merges"]] == [["lake", *shore]]
+    assert report["slivers"] == sorted(islands)
+
+
 with running():
     coarsen_region()
     coarsen_row()
+    clear_slivers()
