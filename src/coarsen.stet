@@ -3,7 +3,7 @@ part proofs/coarsen
 
 import json { Json }
 import ./basins { total_area, total_storage }
-import ./grouping { Limits, must_keep }
+import ./grouping { Limits, fit_but_for_slivers, must_keep }
 import ./merge { merge }
 import ./model { Basin, Code, Gauge, Link, Model, Rain }
 import ./obstacles { Obstacles }
@@ -75,12 +75,26 @@ pub fn coarsen(model: Model, former_ids: [Code], prefix: Prefix, limits: Limits)
       == model.links.filter(link => made.basins.has(link.from) and made.basins.has(link.to))
   }
 
-  // It makes no basin too large, merges no kept basin, and removes no kept pump or protected
-  // barrier.
-  claim if limits.max_area is some(most) {
+  // Only slivers make a basin too large.
+  claim if limits.min_area is none and limits.max_area is some(most) {
     every basin in result.model.basins { basin.area <= most or model.basins.has(basin) }
   }
 
+  claim every made in result.report.merges {
+    fit_but_for_slivers(model.basins.filter(basin => made.basins.has(basin.id)), limits)
+  }
+
+  // The slivers that are left are all listed, in id order, if and only if that was asked for.
+  claim (result.report.slivers is none) == (limits.min_area is none)
+  claim if result.report.slivers is some(slivers) and limits.min_area is some(least) {
+    slivers.is_sorted()
+      and is_permutation(
+        slivers,
+        result.model.basins.filter(basin => basin.area < least).map(basin => basin.id),
+      )
+  }
+
+  // It merges no kept basin, and removes no kept pump or protected barrier.
   claim every made in result.report.merges {
     every id in made.basins { not limits.keep_basins.has(id) }
   }

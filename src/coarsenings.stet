@@ -126,6 +126,8 @@ fn work_out(edit tx: Tx, rows: Readable, new: NewCoarsening) -> Coarsened {
     any coarsen(_, _, _, _) returned done { done == result }
   }
 
+  claim if succeeds and new.min_area is some(least) { new.max_area is some(most) and least <= most }
+
   if new.min_area is some(least) and not (new.max_area is some(most) and least <= most) {
     fail error.with_field(
       error.bad_request("needs a max_area that's at least as large"),

@@ -28,6 +28,25 @@ pub spec fn group_area(basins: [Basin], homes: Map<Code, Size>, group: Size?) ->
   total_area(basins.filter(basin => homes.get(basin.id) == group))
 }
 
+// Like all the areas in claims, this one is in its type's smallest units.
+pub spec fn is_under_min(area: Int, limits: Limits) -> Bool {
+  limits.min_area is some(least) and area < least.units
+}
+
+// Whether groups of these areas may join.
+spec fn areas_allow(a: Int, b: Int, limits: Limits) -> Bool {
+  if limits.max_area is some(most) {
+    a + b <= most.units or is_under_min(a, limits) or is_under_min(b, limits)
+  }
+}
+
+// Whether these basins, leaving out the slivers among them, fit in `max_area` or are just one
+// basin.
+pub spec fn fit_but_for_slivers(members: [Basin], limits: Limits) -> Bool {
+  others = members.filter(basin => not is_under_min(basin.area.units, limits))
+  if limits.max_area is some(most) { others.size <= 1 or total_area(others) <= most.units }
+}
+
 // Each group has the number of one of its own basins, so those are counted.
 pub spec fn group_count(basins: [Basin], homes: Map<Code, Size>) -> Int {
   range_list(0, basins.size).count(at => homes.get(basins[at].id) is some(group) and group == at)
@@ -54,9 +73,11 @@ pub spec fn may_join(
       must_keep(link, limits) and runs_between(link, homes, one, other)
     })
     and not (limits.keep_basins.has(a.id) or limits.keep_basins.has(b.id))
-    and if limits.max_area is some(most) {
-      group_area(model.basins, homes, one) + group_area(model.basins, homes, other) <= most.units
-    }
+    and areas_allow(
+      group_area(model.basins, homes, one),
+      group_area(model.basins, homes, other),
+      limits,
+    )
 }
 
 // Returns the number of each basin's group. Ties go by the order of the model's basins.
@@ -69,15 +90,16 @@ pub fn choose(model: Model, limits: Limits) -> Map<Code, Size> {
       and result.get(model.basins[group].id) == group
   }
 
-  // No group of two or more is too large, or has a kept basin, a kept link or two target levels.
+  // Only slivers make a group too large.
+  claim every group: Size {
+    fit_but_for_slivers(model.basins.filter(basin => result.get(basin.id) == group), limits)
+  }
+
+  // No group of two or more has a kept basin, a kept link or two target levels.
   claim every a in model.basins {
     every b in model.basins {
       if a.id != b.id and result.get(a.id) == result.get(b.id) {
-        a.target_level == b.target_level
-          and not limits.keep_basins.has(a.id)
-          and if limits.max_area is some(most) {
-            group_area(model.basins, result, result.get(a.id)) <= most.units
-          }
+        a.target_level == b.target_level and not limits.keep_basins.has(a.id)
       }
     }
   }
@@ -102,6 +124,7 @@ pub fn choose(model: Model, limits: Limits) -> Map<Code, Size> {
   homes = Map.of(model.basins, basin => (copy basin.id, groups.homes[places[basin.id]]))
   prove names_homes(homes, groups.homes, places)
   proof same_areas(model.basins, places, groups.homes, homes)
+  proof same_fit(model.basins, places, groups.homes, homes, limits)
   proof same_count(model.basins, places, groups.homes, homes)
   proof same_neighbors(model, limits, places, borders, groups.homes, homes)
   prove every i, a in model.basins {
@@ -136,7 +159,7 @@ fn places_of(basins: [Basin]) -> Map<Code, Size> {
 fn grow(basins: [Basin], borders: [List<Border>], limits: Limits) -> Groups {
   proved require are_mutual(borders, basins.size)
   claim is_sound(result, basins, limits)
-  claim keeps_borders(result.homes, borders)
+  claim keeps_borders(result.homes, borders) and all_fit(basins, result.homes, limits)
   claim live_count(result.homes) >= min(limits.target_basins else 1, basins.size)
   claim if live_count(result.homes) > (limits.target_basins else 1) {
     every a in 0..basins.size { is_final(result, borders, limits, a) }
@@ -154,12 +177,13 @@ fn grow(basins: [Basin], borders: [List<Border>], limits: Limits) -> Groups {
   }
 
   var groups = Groups(basins, limits), count = basins.size
+  proof singles_fit(basins, groups.homes, limits)
   var queue = Heap.of(groups.all.map(group => group.rank), (a, b) => a < b)
 
   // Groups only grow, so one that can't join another never will, and needn't be queued again.
   while count > (limits.target_basins else 1) {
     invariant is_sound(groups, basins, limits) and is_heap(queue.items(), (a, b) => a < b)
-    invariant keeps_borders(groups.homes, borders)
+    invariant keeps_borders(groups.homes, borders) and all_fit(basins, groups.homes, limits)
     invariant count == live_count(groups.homes)
       and count >= min(limits.target_basins else 1, basins.size)
     invariant every a in 0..basins.size {
@@ -173,6 +197,7 @@ fn grow(basins: [Basin], borders: [List<Border>], limits: Limits) -> Groups {
     spec before = groups
     groups.join(least, partner)
     proof join_stays_sound(before, groups, basins, limits, least, partner)
+    proof join_still_fits(before, groups, basins, limits, least, partner)
     proof join_keeps_borders(before, groups, basins, borders, limits, least, partner)
     proof final_stays_final(before, groups, basins, borders, limits, least, partner)
     queue.push(groups.all[partner].rank, (a, b) => a < b)

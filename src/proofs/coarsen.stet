@@ -1,7 +1,7 @@
 // Why a coarsening's merges, and the model that they leave, are true to its groups.
 part of coarsen
 
-import /src/grouping { group_area, group_count }
+import /src/grouping { group_count }
 import /src/model { Level }
 
 spec fn members_of(basins: [Basin], homes: Map<Code, Size>, group: Size) -> [Basin] {
@@ -205,21 +205,34 @@ proof fn keeps_limits(
   results: Map<Size, Basin>,
   merges: [Made],
 ) {
+  require every id, _ in homes { has_basin(model.basins, id) }
   require model.basins.all_distinct(basin => basin.id)
     and are_results(results, merges, model, homes)
   require every a in model.basins {
     every b in model.basins {
-      if a.id != b.id and homes.get(a.id) == homes.get(b.id) {
-        not limits.keep_basins.has(a.id)
-          and if limits.max_area is some(most) {
-            group_area(model.basins, homes, homes.get(a.id)) <= most.units
-          }
-      }
+      if a.id != b.id and homes.get(a.id) == homes.get(b.id) { not limits.keep_basins.has(a.id) }
     }
   }
 
-  claim if limits.max_area is some(most) {
+  require every group: Size {
+    fit_but_for_slivers(members_of(model.basins, homes, group), limits)
+  }
+
+  claim if limits.min_area is none and limits.max_area is some(most) {
     every basin in results.values() { basin.area <= most or model.basins.has(basin) }
+  }
+
+  claim every made in merges {
+    fit_but_for_slivers(model.basins.filter(basin => made.basins.has(basin.id)), limits)
+  } by {
+    prove every group, basin in results {
+      if is_merge_of(made, basin, model, homes, group) {
+        model.basins.filter(member => made.basins.has(member.id))
+          == members_of(model.basins, homes, group)
+      }
+    } by {
+      lists_group(made, basin, model, homes, group)
+    }
   }
 
   claim every made in merges {
@@ -230,7 +243,9 @@ proof fn keeps_limits(
     members = members_of(model.basins, homes, group)
     if members.size >= 2 {
       (every member in members { not limits.keep_basins.has(member.id) })
-        and if limits.max_area is some(most) { total_area(members) <= most.units }
+        and if limits.min_area is none and limits.max_area is some(most) {
+          total_area(members) <= most.units
+        }
     }
   } by {
     members = members_of(model.basins, homes, group)

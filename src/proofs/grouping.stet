@@ -38,7 +38,7 @@ spec fn lists_members(groups: Groups) -> Bool {
     }
 }
 
-// Whether each group's fields are true of its basins, and each that has grown is within the limits.
+// Whether each group's fields are true of its basins, and none that has grown is kept.
 spec fn is_sound(groups: Groups, basins: [Basin], limits: Limits) -> Bool {
   lists_members(groups) and groups.homes.size == basins.size and every at, home in groups.homes {
     group = groups.all[home]
@@ -48,9 +48,35 @@ spec fn is_sound(groups: Groups, basins: [Basin], limits: Limits) -> Bool {
       and group.rank.area > 0
       and groups.homes.get(group.rank.first) == home
       and group.rank.first <= at
-      and if home != at {
-        not group.is_kept and if limits.max_area is some(most) { group.rank.area <= most }
-      }
+      and if home != at { not group.is_kept }
+  }
+}
+
+// The number and the area of a group's basins that aren't slivers.
+spec fn large_count(basins: [Basin], homes: [Size], group: Size, limits: Limits) -> Int {
+  range_list(0, basins.size)
+    .sum(at => if homes.get(at) == group and not is_under_min(basins[at].area.units, limits) {
+      1
+    } else {
+      0
+    })
+}
+
+spec fn large_area(basins: [Basin], homes: [Size], group: Size, limits: Limits) -> Int {
+  range_list(0, basins.size)
+    .sum(at => if homes.get(at) == group and not is_under_min(basins[at].area.units, limits) {
+      basins[at].area.units
+    } else {
+      0
+    })
+}
+
+spec fn all_fit(basins: [Basin], homes: [Size], limits: Limits) -> Bool {
+  every group: Size {
+    if limits.max_area is some(most) {
+      large_count(basins, homes, group, limits) <= 1
+        or large_area(basins, homes, group, limits) <= most.units
+    }
   }
 }
 
@@ -77,9 +103,7 @@ spec fn can_join(
     and not meets(groups.homes, borders, a, b, true)
     and groups.all[a].target_level == groups.all[b].target_level
     and not (groups.all[a].is_kept or groups.all[b].is_kept)
-    and if limits.max_area is some(most) {
-      groups.all[a].rank.area.units + groups.all[b].rank.area.units <= most.units
-    }
+    and areas_allow(groups.all[a].rank.area.units, groups.all[b].rank.area.units, limits)
 }
 
 spec fn is_final(groups: Groups, borders: [List<Border>], limits: Limits, a: Size) -> Bool {
@@ -129,7 +153,6 @@ proof fn join_stays_sound(
   require a != b and before.homes[a] == a and before.homes[b] == b
   require before.all[a].target_level == before.all[b].target_level
   require not (before.all[a].is_kept or before.all[b].is_kept)
-  require if limits.max_area is some(most) { after.all[b].rank.area <= most }
   claim is_sound(after, basins, limits)
   claim live_count(after.homes) == live_count(before.homes) - 1
 
@@ -145,6 +168,49 @@ proof fn join_stays_sound(
   prove every other: Size {
     if other != a and other != b {
       area_at(basins, after.homes, other) == area_at(basins, before.homes, other)
+    }
+  }
+}
+
+proof fn singles_fit(basins: [Basin], homes: [Size], limits: Limits) {
+  require every at, home in homes { home == at }
+  claim all_fit(basins, homes, limits)
+}
+
+// A group that's a sliver has only slivers in it.
+proof fn large_part(basins: [Basin], homes: [Size], group: Size, limits: Limits) {
+  claim large_area(basins, homes, group, limits) <= area_at(basins, homes, group)
+  claim if is_under_min(area_at(basins, homes, group), limits) {
+    large_count(basins, homes, group, limits) == 0 and large_area(basins, homes, group, limits) == 0
+  }
+}
+
+proof fn join_still_fits(
+  before: Groups,
+  after: Groups,
+  basins: [Basin],
+  limits: Limits,
+  a: Size,
+  b: Size,
+) {
+  require before.homes.size == basins.size and is_join(before, after, a, b) and a != b
+  require areas_allow(area_at(basins, before.homes, a), area_at(basins, before.homes, b), limits)
+  require all_fit(basins, before.homes, limits)
+  claim all_fit(basins, after.homes, limits)
+
+  large_part(basins, before.homes, a, limits)
+  large_part(basins, before.homes, b, limits)
+  prove large_count(basins, after.homes, a, limits) == 0
+  prove large_count(basins, after.homes, b, limits)
+    == large_count(basins, before.homes, a, limits) + large_count(basins, before.homes, b, limits)
+  prove large_area(basins, after.homes, b, limits)
+    == large_area(basins, before.homes, a, limits) + large_area(basins, before.homes, b, limits)
+  prove every other: Size {
+    if other != a and other != b {
+      large_count(basins, after.homes, other, limits)
+          == large_count(basins, before.homes, other, limits)
+        and large_area(basins, after.homes, other, limits)
+          == large_area(basins, before.homes, other, limits)
     }
   }
 }
@@ -248,6 +314,34 @@ proof fn same_areas(
   require are_places(places, basins) and names_homes(by_id, homes, places)
   claim every group: Size {
     group_area(basins, by_id, group) == area_at(basins, homes, group)
+  }
+}
+
+proof fn same_fit(
+  basins: [Basin],
+  places: Map<Code, Size>,
+  homes: [Size],
+  by_id: Map<Code, Size>,
+  limits: Limits,
+) {
+  require are_places(places, basins) and names_homes(by_id, homes, places)
+  require all_fit(basins, homes, limits)
+  claim every group: Size {
+    fit_but_for_slivers(basins.filter(basin => by_id.get(basin.id) == group), limits)
+  } by {
+    others = basins
+      .filter(basin => by_id.get(basin.id) == group)
+      .filter(basin => not is_under_min(basin.area.units, limits))
+    prove others.size == large_count(basins, homes, group, limits)
+    prove total_area(others)
+      == basins.sum(
+        basin => if by_id.get(basin.id) == group and not is_under_min(basin.area.units, limits) {
+          basin.area.units
+        } else {
+          0
+        }
+      )
+    prove total_area(others) == large_area(basins, homes, group, limits)
   }
 }
 
