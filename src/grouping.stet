@@ -183,6 +183,8 @@ fn grow(basins: [Basin], borders: [List<Border>], limits: Limits) -> Groups {
   // Groups only grow, so one that can't join another never will, and needn't be queued again.
   while count > (limits.target_basins else 1) {
     invariant is_sound(groups, basins, limits) and is_heap(queue.items(), (a, b) => a < b)
+
+    // No step takes in a kept link, and only a sliver takes a group past the largest area.
     invariant keeps_borders(groups.homes, borders) and all_fit(basins, groups.homes, limits)
     invariant count == live_count(groups.homes)
       and count >= min(limits.target_basins else 1, basins.size)

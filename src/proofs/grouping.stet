@@ -200,7 +200,6 @@ proof fn join_still_fits(
 
   large_part(basins, before.homes, a, limits)
   large_part(basins, before.homes, b, limits)
-  prove large_count(basins, after.homes, a, limits) == 0
   prove large_count(basins, after.homes, b, limits)
     == large_count(basins, before.homes, a, limits) + large_count(basins, before.homes, b, limits)
   prove large_area(basins, after.homes, b, limits)
