@@ -82,14 +82,16 @@ A coarsening and its preview take these, of which `max_area` or `target_basins` 
 | Field | What it is |
 |-|-|
 | `prefix` | An id of up to 50 characters. A new basin's id is this and a number |
-| `max_area` | The largest area that a new basin may have |
+| `max_area` | The largest area that a new basin may have, unless a sliver takes it past that |
+| `min_area` | A group under this area is a sliver, and may join a neighbor whatever their areas. It needs a `max_area` that's at least as large |
 | `target_basins` | How many basins are wanted. Missing it isn't an error |
 | `keep_basins` | Basins to leave unmerged, none by default. An unknown one gets 409 `unknown_basin` |
 | `keep_pumps` | Whether every pump has to survive, true by default |
 
 Both get 200 with `basins_before`, `basins_after`, the `merges`, and the `refusals` that show what
 protected barriers prevented. Each has its `new_basin` and `basins`, and its `removed_links` or
-`obstacles`. A coarsening adds them to the history in that order. [NOTES.md](NOTES.md) says how the
+`obstacles`. A coarsening adds them to the history in that order. Given `min_area`, the reply also has
+`slivers`, the ids of the resulting basins that are still under it. [NOTES.md](NOTES.md) says how the
 groups are chosen. It takes under a second on 5,000 basins, and up to half a minute on the largest
 model.
 
@@ -136,15 +138,20 @@ Of the function that chooses a coarsening's groups, for every model and request:
 
 - Each step takes the group of least area that may join another, and joins it to the least that it
   may. A tie goes to the group whose first basin comes first in the model.
-- No group of two or more is larger than `max_area`, or has a kept basin, a kept pump, a protected
-  barrier or two target levels.
-- It never goes past `target_basins`. If it stops above that, or none is given, no two groups may join.
+- Two groups only join to more than `max_area` if one of them is a sliver.
+- No group of two or more has a kept basin, a kept pump, a protected barrier or two target levels.
+- It never goes past `target_basins`. If it stops above that, or none is given, no two groups may join,
+  so no sliver is left that could have joined a neighbor.
 
 Of the function that works out a coarsening from those groups:
 
 - The total area, and the total storage at each listed level, stay exactly the same.
-- It makes no basin larger than `max_area`, merges no kept basin, removes no kept pump or protected
-  barrier, and never merges past `target_basins`.
+- Without `min_area`, it makes no basin larger than `max_area`. With it, the basins of a merge that
+  aren't slivers add up to at most `max_area`, unless there's only one of them.
+- It merges no kept basin, removes no kept pump or protected barrier, and never merges past
+  `target_basins`.
+- Given `min_area`, it lists exactly the resulting basins that are under that, in id order. Otherwise it
+  gives no list.
 - Just the links with both ends in one merge are removed, and that merge reports exactly those. Every
   other link, gauge and rain series is kept, unchanged apart from following its basins.
 - The new ids are all different, and none is among the ids that it's told the network has or had.
@@ -180,7 +187,8 @@ Of every route, including any that's added later:
   links and obstacles.
 - The coarsen route and its preview call the same function, on the network in the path and with the
   request's limits, and return its report. The coarsen route locks the network first, saves from that
-  result, and passes just the report's merges and refusals to the history, in order.
+  result, and passes just the report's merges and refusals to the history, in order. Neither accepts
+  a `min_area` without a `max_area` that's at least as large.
 - The only other route that adds to a history is the one that makes a copy, which takes its
   source's, once.
 
