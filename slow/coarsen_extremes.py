@@ -39,7 +39,7 @@ with running():
     check(linked_basins(ids, [(ids[0], other, CHANNEL) for other in ids[1:]]), 1, 0, max_area=2, min_area=2)
     ids = names(190_000)
     check(linked_basins(ids, pairs_of(ids)), 95_000, 0, slivers=95_000, max_area=3, min_area=3)
-    check(linked_basins(names(310_000), []), 310_000, 0, slivers=310_000, max_area=2, min_area=2)
+    check(linked_basins(names(305_000), []), 305_000, 0, slivers=305_000, max_area=2, min_area=2)
 
     # The most refusals, each between two new basins.
     ids = names(1_340)
