@@ -134,7 +134,7 @@ Of the function that works out a merge, for every model and choice of basins:
 - Given an unused id, it leaves a valid model valid. So no two basins share an id, and every link,
   gauge and rain series is on a basin that exists.
 
-Of the function that chooses a coarsening's groups, for every model and request:
+Of the function that chooses a coarsening's groups, for every model and any limits that it's given:
 
 - Each step takes the group of least area that may join another, and joins it to the least that it
   may. A tie goes to the group whose first basin comes first in the model.
@@ -143,11 +143,15 @@ Of the function that chooses a coarsening's groups, for every model and request:
 - It never goes past `target_basins`. If it stops above that, or none is given, no two groups may join,
   so no sliver is left that could have joined a neighbor.
 
-Of the function that works out a coarsening from those groups:
+It's only tested that a coarsening hands its limits to that function unchanged, and merges every group
+that was chosen. So it isn't proved that a coarsening merges all that it could, or clears any sliver.
 
-- The total area, and the total storage at each listed level, stay exactly the same.
-- Without `min_area`, it makes no basin larger than `max_area`. With it, the basins of a merge that
-  aren't slivers add up to at most `max_area`, unless there's only one of them.
+Of the function that works out a whole coarsening:
+
+- The total area, and the total storage at each listed level, stay exactly the same. That each new
+  basin gets its own group's storage and target level is only tested.
+- Without `min_area`, it makes no basin larger than `max_area`. With it, only slivers take a new basin
+  past that: leave out the basins under `min_area`, and the rest fit in `max_area` or are a single basin.
 - It merges no kept basin, removes no kept pump or protected barrier, and never merges past
   `target_basins`.
 - Given `min_area`, it lists exactly the resulting basins that are under that, in id order. Otherwise it
@@ -167,7 +171,7 @@ Of the check on an upload, and of tracing:
   volumes that are in range.
 - If each merge in a history took basins that the copy then had, and an unused id, then each original
   is in the trace of exactly one of the copy's basins, the one that it was merged into. A trace lists
-  nothing else.
+  nothing else. That the trace routes reply with this trace is only tested.
 
 Of the function that makes room for a new refusal, for any earlier refusals:
 
