@@ -61,3 +61,54 @@ README.md or NOTES.md allows each of these. I tried them, and each could hurt a 
   100,000 basins left the copy as it was, and the retry then made it.
 - Seven shapes of model of 13 to 16 MiB, through a coarsening, a copy, the reads and a delete. The slowest
   request took 17 s.
+
+## 2027-01-09, of 5845a76
+
+A second review of the same code, which looked where the first didn't. One more bug, which costs time
+and no data. I found no wrong answer and nothing lost. I didn't try the bug above again.
+
+### Bug: deleting a model that replaced a deleted one can take minutes, or fail
+
+**Input.** The large model has one level, and 40,000 basins `b0`, `b1`, … of area 1, joined in a row by
+channels, with a gauge on each. It has one scenario of 60 steps, and one rain series on each basin. That's
+12.4 MiB. Start on an empty database, with Postgres's default settings, and send one request at a time.
+
+1. Upload examples/polder.json, and then the large model. Note how long that took, which was 7 s here.
+2. Wait for Postgres's autovacuum, which comes once a minute. It has come when `pg_stat_user_tables` has
+   a `last_autoanalyze` for `link`. Call that time T.
+3. At T + 10 s, `DELETE` the large network.
+4. Upload the large model again, timed so that it's three quarters done at T + 60 s.
+5. As soon as that has its reply, `DELETE` it.
+
+**Right answer.** 204 in about 4 s, as in step 3. The request is valid, and test/plans.py holds that no
+route is much slower than on a new database, "whatever was there before".
+
+**What it did.** 503 "it can't be done now" after 300 s, and the network was still there. Sent again, the
+delete took 3 s. With 25,000 basins and 150 steps, step 5 got 204 after 269 s, against 2.6 s in step 3.
+
+The timing only makes it repeatable. I first saw it by uploading and deleting that smaller model over and
+over, beside the polder. Of 24 deletes, 22 took about 3 s, one took 262 s, and I stopped the last after two
+minutes. With a copy and a coarsening before each delete, none of 19 rounds was slow.
+
+### For the owner to decide
+
+- **A retry is only safe for a day,** and README.md gives no limit. After I aged the saved keys by 25
+  hours, an upload under its old `Idempotency-Key` made a second network.
+- **A refusal can't be found by an original's id.** After coarsening the polder,
+  `merges?outcome=refused&basin=town` is empty, and so is `basin=south`, though the dike between those two
+  prevented a merge. The entry only names c1 and c2, so a reviewer has to look in the trace first.
+- **README.md's "under a second on 5,000 basins" doesn't hold with much rain.** With four scenarios of 168
+  steps, the preview took 0.6 s and the coarsening 4.5 s. Its ticket only asked for seconds.
+
+### What I tried, and found right
+
+- Two servers on one database, with 12 clients writing at random while 1,307 database connections were
+  cut, some at the commit. With retries under their keys, no write was lost or made twice. Each of the 799
+  networks equaled its upload with its history replayed.
+- Upgrading a used database from the builds of 9426849 and 662cb73, and then a `pg_dump` and restore.
+  Models, traces and histories were the same, and old retries still worked.
+- One key from two accounts, after a new token, and on a delete. A retry that waits 10 s for its first
+  request gets 503, and the first reply later. Eight copies at once for the last place in a quota.
+- Numbers of 8 million digits, huge exponents, deep nesting, nulls, other encodings and a body cut short.
+- Models of nearly 16 MiB with 325,000 rain series, 1,340,000 levels or 330,000 parallel links, and replies
+  of 55 MiB. Twelve previews of 150,000 basins at once, beside a coarsening. A chain of 2,999 merges by hand.
