@@ -336,7 +336,7 @@ test "a reviewer sees which protected barrier prevented a merge, even after a re
     expect refused.int_at("items.size") == 1 and refused.int_at("items.0.modeler_id") == 2
     expect refused.json_at("items.0.obstacles.protected_barriers")
       == `[{"id":"dike","kind":"barrier","from":"new","to":"town","protected":true}]`
-    expect rex.get("{draft}/merges?basin=north").int_at("items.size") == 1
+    expect rex.get("{draft}/merges?basin=north").int_at("items.size") == 2
     expect rex.get("{draft}/merges?basin=new").int_at("items.size") == 2
     next = rex.get("{draft}/merges?limit=1").text_at("next")
     expect rex.get("{draft}/merges?after={next}").text_at("items.0.new_basin") == "all"
@@ -1609,6 +1609,60 @@ test "min_area has to be an area, with a max_area that's at least as large" {
     }
 
     expect model_of(admin(), draft) == before and entry_ids(draft).is_empty()
+  })
+}
+
+// ## Following a basin through the history
+
+// Reads every page of the history, under a filter.
+fn listed(network: Str, filter: Str, limit: Int = 100) -> List<Report> {
+  var entries = List<Report>(), after = ""
+  loop {
+    page = admin().get("{network}/merges?{filter}&limit={limit}&after={after}")
+    entries.append(json.decode<List<Report>>(page.json_at("items")))
+    after = json.parse(page.body).at("next").opt_text() else return entries
+  }
+}
+
+test "a refusal is found by each original that it held back, after a coarsening has merged them" {
+  with_server(() => {
+    draft = copy_of(admin(), upload(admin()))
+    expect outline(post_coarsen(admin(), draft)) == outline_of_polder
+    entries = history_of(draft)
+    for basin in ["town", "south", "east", "north"] {
+      expect listed(draft, "outcome=refused&basin={basin}") == entries[2..]
+    }
+
+    for basin in ["town", "c1"] {
+      expect listed(draft, "basin={basin}") == [0, 2].map(at => copy entries[at])
+    }
+
+    for basin in ["river", "c3", "nope"] { expect listed(draft, "basin={basin}").is_empty() }
+  })
+}
+
+test "a basin is followed forward through several merges, and not back through the others" {
+  with_server(() => {
+    draft = copy_of(admin(), upload(admin()))
+    expect post_merge(admin(), draft, ["north", "south"], "fields").status() == 201
+    expect post_merge(admin(), draft, ["fields", "town"], "all").status() == 409
+    expect post_merge(admin(), draft, ["fields", "east"], "wide").status() == 201
+    expect post_merge(admin(), draft, ["wide", "river"], "all").status() == 409
+    expect post_merge(admin(), draft, ["town", "river"], "all").status() == 409
+
+    entries = history_of(draft)
+    (network, limit) =
+      (if each(false, true) { copy_of(admin(), draft) } else { draft }, each(1, 100))
+    for basin in ["north", "fields"] {
+      expect listed(network, "basin={basin}", limit) == entries[..4]
+    }
+
+    for basin in ["east", "wide"] {
+      expect listed(network, "basin={basin}", limit) == entries[2..4]
+    }
+
+    expect listed(network, "basin=town", limit) == [1, 4].map(at => copy entries[at])
+    expect listed(network, "basin=all", limit).is_empty()
   })
 }
 
