@@ -1666,6 +1666,35 @@ test "a basin is followed forward through several merges, and not back through t
   })
 }
 
+// A dike joins a and b, and a channel joins x and y.
+fn two_pairs() -> Model {
+  ids: List<Code> = ["a", "b", "x", "y"]
+  Model {
+    levels: [0],
+    basins: ids.map(id => Basin { id, area: 1, target_level: 0, storage: [1] }),
+    links: [
+      Link { id: "dike", kind: :barrier, from: "a", to: "b", protected: true },
+      Link { id: "ditch", kind: :channel, from: "x", to: "y" },
+    ],
+  }
+}
+
+test "a refusal isn't listed under the basin that later takes the id that it asked for" {
+  with_server(() => {
+    draft = copy_of(admin(), upload_model(two_pairs()))
+    if each(false, true) {
+      expect post_merge(admin(), draft, ["a", "b"], "c1").status() == 409
+    } else {
+      expect outline(post_coarsen(admin(), draft, `{"prefix":"c","max_area":1}`))
+        == "4 to 4; refused c1 of a b (dike)"
+    }
+
+    expect outline(post_coarsen(admin(), draft, `{"prefix":"c","max_area":2}`))
+      == "4 to 3; merged c1 of x y (ditch); refused c2 of a b (dike)"
+    expect listed(draft, "basin=c1") == history_of(draft)[1..2]
+  })
+}
+
 // ## What the database refuses, whichever route sends it
 
 // Network 1 is an upload, and network 2 is a copy whose north and south have become west.
