@@ -1695,6 +1695,58 @@ test "a refusal isn't listed under the basin that later takes the id that it ask
   })
 }
 
+// Coarsens, copies and merges by hand at random. A merge by hand takes the ends of a link, and
+// maybe another basin. It asks for the id that a coarsening would, so refusals' ids are taken
+// later.
+fn make_random_history(edit rng: random.Rng, edit expected: Plain) -> Text {
+  var draft = copy_of(admin(), upload_model(expected.upload))
+  for _ in 0..10 {
+    model = expected.model()
+    match rng.below(6) {
+      0 => draft = copy_of(admin(), draft)
+      1 => {
+        limits = plain.random_limits(edit rng, model)
+        expect entries_in(post_coarsen(admin(), draft, request_for(limits)))
+          == expected.coarsen("c", limits)
+      }
+      else => {
+        link = rng.choice(model.links) else continue
+        var group: List<Code> = [link.from, link.to]
+        if rng.below(3) == 0 {
+          group.push_unique(model.basins[rng.below(model.basins.size)].id)
+        }
+
+        into = expected.unused_id("c")
+        expect json.decode<Report>(post_merge(admin(), draft, group, into).body)
+          == expected.merge(group, into)
+      }
+    }
+  }
+
+  draft
+}
+
+test "the filter lists the merge that made a basin, and just what its land has been part of since" (
+  seed: u32,
+  limit: PageLimit,
+) {
+  set_time_limit(120s)
+  with_server(() => {
+    var rng = random.new(seed)
+    var expected = Plain(plain.random_model(edit rng))
+    draft = make_random_history(edit rng, edit expected)
+    for basin in Set.of(
+      expected.homes.keys() + expected.history.map(entry => copy entry.new_basin)
+    ) {
+      entries = expected.history_of(basin)
+      outcome = if rng.below(2) == 0 { "merged" } else { "refused" }
+      expect listed(draft, "basin={basin}", limit) == entries
+      expect listed(draft, "basin={basin}&outcome={outcome}")
+        == entries.filter(entry => entry.outcome == outcome)
+    }
+  })
+}
+
 // ## What the database refuses, whichever route sends it
 
 // Network 1 is an upload, and network 2 is a copy whose north and south have become west.

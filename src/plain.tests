@@ -178,6 +178,23 @@ pub fn Plain.merges_into(self, home: Code) -> List<Report> {
   @merges.filter(made => @homes[made.0] == home).map(made => copy made.1)
 }
 
+// The originals whose land a basin has, or had. An id that no basin ever had has none.
+fn Plain.land(self, id: Code) -> List<Code> {
+  if @homes.has(id) { return [copy id] }
+  made = @merges.first_where(one => one.1.new_basin == id) else return []
+  made.1.basins.flat_map(member => @land(member))
+}
+
+// The merge that made the basin, and the entries that all of its land has been part of since.
+pub fn Plain.history_of(self, basin: Code) -> List<Report> {
+  land = @land(basin)
+  if land.is_empty() { return [] }
+  made_at = @history.find_where(entry => entry.outcome == "merged" and entry.new_basin == basin)
+  @history[(made_at else 0)..].filter(
+    entry => Set.of(entry.basins.flat_map(id => @land(id))).has_all(Set.of(land))
+  )
+}
+
 pub fn Plain.model(self) -> Model {
   basins = Set.of(@homes.values()).keys().sorted().map(id => {
     originals = @originals(id)
@@ -259,7 +276,7 @@ pub fn Plain.slivers(self, limits: Limits) -> List<Code>? {
   @model().basins.filter(basin => basin.area < least).map(basin => copy basin.id)
 }
 
-fn Plain.unused_id(self, prefix: Str) -> Code {
+pub fn Plain.unused_id(self, prefix: Str) -> Code {
   var number = 1
   loop {
     id: Code = "{prefix}{number}"
