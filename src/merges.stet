@@ -34,7 +34,7 @@ fn list_merges(
   var entries = rows.merges
   if filter.outcome is some(outcome) { entries = entries.where("outcome = {outcome}") }
   if filter.basin is some(basin) {
-    entries = entries.where("{basin} = any(basins) or new_basin = {basin}")
+    entries = entries.where("{basin} = any(basins) or (outcome = 'merged' and new_basin = {basin})")
   }
 
   history.page(edit tx, entries, paging.page())
