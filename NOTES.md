@@ -26,6 +26,8 @@ None.
     of the remaining basins may join.
 13. Given `min_area`, a coarsening's `slivers` lists every resulting basin that's under it, and no
     other. Without `min_area` nothing is a sliver, and the reply has no `slivers`.
+14. Filtering a history by a basin lists just the merge that made it, and the merges and refusals that
+    its land has been part of since.
 
 ## Other rules
 

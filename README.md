@@ -32,7 +32,7 @@ The first merge is made, and the second is refused because of the dike:
 Then review it, and give a colleague an account:
 
     api /networks/2/trace/fields
-    api '/networks/2/merges?outcome=refused'
+    api '/networks/2/merges?outcome=refused&basin=south'
     api /accounts --json '{"name": "Rex", "role": "reviewer"}'
     api /accounts/2/token -X POST
 
@@ -67,6 +67,10 @@ A `reviewer` may read, a `modeler` may also write, and an `admin` may also manag
 A list takes `limit` (up to 100), and `after`, which is the last page's `next`. A page of the
 history has fewer entries if they're large, so go on until there's no `next`. An error has an
 `error`, and may have a `code` and a `field`.
+
+The history's `basin` filter follows a basin forward. It lists the merge that made that basin, if any,
+and each entry whose `basins` has it, or one that it had by then gone into. It doesn't list what
+happened to other basins before they joined it. A refusal made no basin, so its `new_basin` is ignored.
 
 A write other than a new token can be retried safely under an `Idempotency-Key` header. The retry
 gets the first reply, even for a refusal that has since been dropped. If that was over 1 MiB or its
@@ -172,6 +176,11 @@ Of the check on an upload, and of tracing:
 - If each merge in a history took basins that the copy then had, and an unused id, then each original
   is in the trace of exactly one of the copy's basins, the one that it was merged into. A trace lists
   nothing else. That the trace routes reply with this trace is only tested.
+
+Of the function that follows a basin forward, for any list of merges:
+
+- It finds exactly the merges that took that basin, or the one that it had by then gone into, in order.
+  That the `basin` filter then lists the right entries is only tested.
 
 Of the function that makes room for a new refusal, for any earlier refusals:
 

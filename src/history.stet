@@ -6,7 +6,7 @@ import server/db { Page, Tx }
 import server/row
 import server/row_ids { Id }
 import ./access { Merges, Readable, Writable }
-import ./lineage { Lineage, Step }
+import ./lineage { Lineage, Step, steps_taking }
 import ./model { Code, Link }
 import ./obstacles { Obstacles }
 import ./retention { Refusal }
@@ -131,6 +131,26 @@ pub fn lineage(edit tx: Tx, rows: Readable) -> Lineage {
   Lineage(
     tx.all<Step>("select new_basin, basins from {rows.merges} where outcome = 'merged' order by id")
   )
+}
+
+data Merged is Row { id: Int, step: Step }
+
+// Returns the merge that made the basin, and the entries that its land has been part of since.
+pub fn of_basin(edit tx: Tx, rows: Readable, basin: Code) -> sql.Rows<Merges> {
+  merged = tx.all<Merged>(
+    "select id, new_basin, basins from {rows.merges} where outcome = 'merged' order by id"
+  )
+  moves = steps_taking(merged.map(made => copy made.step), basin)
+  moved_at = moves.map(at => merged[at].id)
+  homes = [copy basin] + moves.map(at => copy merged[at].step.new_basin)
+
+  // A basin can have 100,000 homes and an entry as many basins, so each entry is only searched for
+  // the home of its own time. `width_bucket` counts the earlier moves by a binary search, and a
+  // jsonb list can be indexed without reading it from the start, as a text[] can't.
+  rows.merges.where("""
+    (outcome = 'merged' and new_basin = {basin})
+      or (select to_jsonb({homes}::text[])) ->> width_bucket(id - 1, {moved_at}::bigint[]) = any(basins)
+    """)
 }
 
 // Whether the network has a basin with this id, or had one before a merge.

@@ -32,6 +32,28 @@ pub fn Lineage.originals(self, basin: Code) -> List<Code> {
   @ancestry(basin).filter(id => not @members.has(id)).sorted()
 }
 
+// Returns the positions of the merges that took the basin, or the one that it had by then gone
+// into.
+pub fn steps_taking(steps: [Step], basin: Code) -> List<Size> {
+  claim every at: Size {
+    result.has(at) == (at < steps.size and steps[at].basins.has(home(steps[..at], basin)))
+  }
+
+  claim every at in 1..result.size { result[at - 1] < result[at] }
+
+  var taking = List<Size>(), current = copy basin
+  for at, step in steps {
+    invariant current == home(steps[..at], basin)
+
+    if step.basins.has(current) {
+      taking.push(at)
+      current = step.new_basin
+    }
+  }
+
+  taking
+}
+
 // The basin that `id` is in once these merges have been made, in order.
 pub spec fn home(steps: [Step], id: Code) -> Code {
   last = steps.last() else return id

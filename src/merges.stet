@@ -32,11 +32,8 @@ fn list_merges(
   rows = access.readable(reader, id)
   _ = error.found(tx.find<Network>(rows.network, id))
   var entries = rows.merges
+  if filter.basin is some(basin) { entries = history.of_basin(edit tx, rows, basin) }
   if filter.outcome is some(outcome) { entries = entries.where("outcome = {outcome}") }
-  if filter.basin is some(basin) {
-    entries = entries.where("{basin} = any(basins) or (outcome = 'merged' and new_basin = {basin})")
-  }
-
   history.page(edit tx, entries, paging.page())
 }
 
