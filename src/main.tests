@@ -1747,6 +1747,84 @@ test "the filter lists the merge that made a basin, and just what its land has b
   })
 }
 
+// ## Coarsening again
+
+const to_five_basins: Str = `{"prefix":"c","target_basins":5}`
+
+test "a coarsening skips a refusal that the history has, but a merge by hand doesn't" {
+  with_server(() => {
+    draft = copy_of(admin(), upload(admin()))
+    _ = post_merge(admin(), draft, ["town", "south"], "x")
+    expect outline(post_coarsen(admin(), draft, to_five_basins))
+      == "5 to 5; refused c1 of south town (dike)"
+    expect names_in_history(draft) == ["x"]
+
+    _ = post_merge(admin(), draft, ["town", "south"], "x")
+    expect outline(post_coarsen(admin(), draft)) == outline_of_polder
+    expect names_in_history(draft) == ["x", "x", "c1", "c2", "c3"]
+
+    previewed = post_preview(admin(), draft, to_one_basin)
+    reply = post_coarsen(admin(), draft)
+    expect outline(reply) == "3 to 3; refused c3 of c1 c2 (dike)" and reply.body == previewed.body
+    expect entry_ids(draft) == ids_from(1, 5)
+  })
+}
+
+test "a coarsening skips an earlier one's refusal, though it now asks for another id" {
+  with_server(() => {
+    draft = copy_of(admin(), upload_model(two_pairs()))
+    first = entries_in(post_coarsen(admin(), draft, `{"prefix":"c","max_area":1}`))
+    second = entries_in(post_coarsen(admin(), draft, `{"prefix":"c","max_area":2}`))
+    expect history_of(draft) == [copy first[0], copy second[0]]
+    expect listed(draft, "basin=c1") == second[..1] and listed(draft, "basin=a") == first
+  })
+}
+
+test "coarsening a row of 5,000 dikes again and again drops no other refusal" {
+  set_time_limit(120s)
+  with_server(() => {
+    dike = Link { id: "dike", kind: :barrier, from: "x", to: "y", protected: true }
+    basin = Basin { id: "x", area: 1, target_level: 0, storage: [1] }
+    var model = Model {
+      levels: [0],
+      basins: [copy basin, Basin { ..basin, id: "y", target_level: 1 }],
+      links: [copy dike],
+    }
+
+    for n in 0..=5_000 {
+      model.basins.push(Basin { ..basin, id: "b{n}" })
+      if n > 0 {
+        model.links.push(Link { ..dike, id: "d{n}", from: "b{n - 1}", to: "b{n}" })
+      }
+    }
+
+    draft = copy_of(admin(), upload_model(model))
+    _ = post_merge(admin(), draft, ["x", "y"])
+    for _ in 0..3 {
+      expect post_coarsen(admin(), draft).int_at("refusals.size") == 5_000
+    }
+
+    expect entry_ids(draft) == ids_from(1, 5_001) and dropped(draft) == 0
+    expect history_of(draft)[0].basins == ["x", "y"]
+  })
+}
+
+test "a coarsening records a refusal again once it's dropped, though larger ones name its basins" {
+  with_server(() => {
+    draft = copy_of(admin(), upload(admin()))
+    _ = post_merge(admin(), draft, ["south", "town"])
+    refuse_often(admin(), draft, ["south", "town", "east"], 9_999)
+    _ = post_merge(admin(), draft, ["south", "town", "east"])
+    expect entry_ids(draft) == ids_from(2, 10_001) and dropped(draft) == 1
+
+    for _ in 0..2 {
+      reply = post_coarsen(admin(), draft, to_five_basins)
+      expect entry_ids(draft) == ids_from(3, 10_002) and dropped(draft) == 2
+      expect names_in_history(draft).last() == reply.text_at("refusals.0.new_basin")
+    }
+  })
+}
+
 // ## What the database refuses, whichever route sends it
 
 // Network 1 is an upload, and network 2 is a copy whose north and south have become west.
