@@ -25,7 +25,7 @@ def check(model, basins_after, refusals, slivers=0, **limits):
         report = coarsen(draft, {"prefix": "c" * 50, "target_basins": 1, **limits})
         assert len(report.get("slivers", [])) == slivers
         assert (report["basins_after"], len(report["refusals"])) == (basins_after, refusals)
-    assert call(200, "GET", draft)["dropped_refusals"] == max(2 * refusals - 10_000, 0)
+    assert call(200, "GET", draft)["dropped_refusals"] == 2 * max(refusals - 10_000, 0)
 
 
 with running():

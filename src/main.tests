@@ -1181,7 +1181,7 @@ test "a coarsening makes the merges of its preview, and records what the dike pr
     expect model_of(ann, original) == polder() and model_of(ann, other) == polder()
 
     expect outline(post_coarsen(ann, draft)) == "3 to 3; refused c3 of c1 c2 (dike)"
-    expect history_of(draft) == entries_in(reply) + entries_in(reply)[2..]
+    expect history_of(draft) == entries_in(reply)
     expect model_of(ann, draft) == model
   })
 }
@@ -1315,12 +1315,25 @@ fn saved_history(network: Str) -> List<Text> {
   }
 }
 
-// Coarsens the copy, and sends the same merges and refusals by hand to a copy of it.
+fn has_refusal_of(network: Str, basins: [Code]) -> Bool {
+  with db.Pool = db.new_pool(), db.Db = test_db.of_scene() {
+    db.one<Int>("""
+      select id from merge_attempt
+      where '/networks/' || network_id = {network} and outcome = 'refused'
+        and basins @> {basins}::text[] and basins <@ {basins}::text[]
+      limit 1
+      """)
+      is not none
+  }
+}
+
+// Coarsens the copy, and sends the same merges and refusals by hand to a copy of it, apart from the
+// refusals that the history already had.
 fn coarsen_beside_hand(draft: Str, body: Str) -> Reply {
   (by_hand, previewed) = (copy_of(admin(), draft), post_preview(admin(), draft, body))
   reply = post_coarsen(admin(), draft, body)
   expect reply.status() == 200 and reply.body == previewed.body
-  for entry in entries_in(reply) {
+  for entry in entries_in(reply).filter(one => not has_refusal_of(by_hand, one.basins)) {
     expect json.decode<Report>(post_merge(admin(), by_hand, entry.basins, entry.new_basin).body)
       == entry
   }
@@ -1382,7 +1395,7 @@ test "a coarsening's refusals drop the same ones from a nearly full history as t
     model.basins.push(Basin { id: "far", area: 1, target_level: 0, storage: [1] })
     draft = copy_of(admin(), upload_model(model))
     (without_dike, room) = each((1, 3), (1, 1), (1, 0), (4, 0))
-    refuse_often(admin(), draft, ["b000", "b001"], 10_000 - without_dike - room)
+    refuse_often(admin(), draft, ["b000", "b001", "b002"], 10_000 - without_dike - room)
     refuse_often(admin(), draft, ["b000", "far"], without_dike)
     expect coarsen_beside_hand(draft, to_one_basin).int_at("refusals.size") == 3
     expect dropped(draft) == 3 - room
@@ -1392,15 +1405,15 @@ test "a coarsening's refusals drop the same ones from a nearly full history as t
 test "a coarsening's refusals drop the same ones from 256 MiB of history as they would by hand" {
   set_time_limit(120s)
   with_server(() => {
-    draft = copy_of(admin(), upload_model(all_diked(3)))
+    draft = copy_of(admin(), upload_model(all_diked(5)))
     add_refusal("x", 29_000)
-    _ = post_merge(admin(), draft, ["b000", "b001"], "c1")
+    _ = post_merge(admin(), draft, ["b003", "b004"], "c1")
 
     // This leaves room for the first of the three new refusals.
     (limit, large, small) = (256 << 20, stored_size(1), stored_size(2))
     repeat_refusal(limit / large - 1)
     repeat_refusal(limit % large / small - 2, 2)
-    _ = coarsen_beside_hand(draft, to_one_basin)
+    _ = coarsen_beside_hand(draft, `{"prefix":"c","target_basins":1,"keep_basins":["b003","b004"]}`)
     expect dropped(draft) == 1
   })
 }
@@ -1409,11 +1422,15 @@ test "a coarsening with more refusals than a history keeps lists them all, and k
   set_time_limit(120s)
   with_server(() => {
     draft = copy_of(admin(), upload_model(all_diked(142)))
-    _ = post_merge(admin(), draft, ["b140", "b141"])
+    _ = post_merge(admin(), draft, ["b139", "b140", "b141"])
     entries = entries_in(post_coarsen(admin(), draft))
     expect entries.size == 10_011 and dropped(draft) == 12
     expect names_in_history(draft) == List<Text>.filled(10_000, "c1")
     expect history_of(draft) == entries[11..111]
+
+    // The next one only records the 11 that were dropped.
+    expect entries_in(post_coarsen(admin(), draft)) == entries and dropped(draft) == 23
+    expect history_of(draft) == entries[22..122]
   })
 }
 
@@ -1442,8 +1459,8 @@ test "when coarsenings race with each other, a merge and a copy, they take turns
     // The copy has the first few requests, and each of them whole.
     second = "/networks/{replies[0].int_at("id")}"
     (copied, whole) = (history_of(second), history_of(draft))
-    expect whole.size == 4 and copied == whole[..copied.size]
-    expect copied.size is 0 | 3 | 4 or (copied.size == 1 and replies[1].status() == 201)
+    expect whole.size == 3 and copied == whole[..copied.size]
+    expect copied.size is 0 | 3 or (copied.size == 1 and replies[1].status() == 201)
     expect model_of(bo, second).basins.size == 5 - copied.count(entry => entry.outcome == "merged")
   })
 }
@@ -1822,6 +1839,36 @@ test "a coarsening records a refusal again once it's dropped, though larger ones
       expect entry_ids(draft) == ids_from(3, 10_002) and dropped(draft) == 2
       expect names_in_history(draft).last() == reply.text_at("refusals.0.new_basin")
     }
+  })
+}
+
+test "a refusal that's skipped drops nothing, and may itself be dropped by the new ones" {
+  set_time_limit(120s)
+  with_server(() => {
+    draft = copy_of(admin(), upload_model(all_diked(3)))
+    _ = post_merge(admin(), draft, ["b002", "b001"])
+    refuse_often(admin(), draft, ["b000", "b001", "b002"], 9_999)
+    expect coarsen_beside_hand(draft, to_one_basin).int_at("refusals.size") == 3
+    expect dropped(draft) == 2 and not has_refusal_of(draft, ["b001", "b002"])
+  })
+}
+
+test "a coarsening only adds the refusals that a history lacks, so repeating it changes nothing" (
+  seed: u32,
+) {
+  set_time_limit(120s)
+  with_server(() => {
+    var rng = random.new(seed)
+    var expected = Plain(plain.random_model(edit rng))
+    draft = make_random_history(edit rng, edit expected)
+    limits = plain.random_limits(edit rng, expected.model())
+    expect entries_in(coarsen_beside_hand(draft, request_for(limits)))
+      == expected.coarsen("c", limits)
+    expect listed(draft, "") == expected.history
+
+    before = entry_ids(draft)
+    expect post_coarsen(admin(), draft, request_for(limits)).int_at("merges.size") == 0
+    expect entry_ids(draft) == before and dropped(draft) == 0
   })
 }
 

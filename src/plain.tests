@@ -285,8 +285,9 @@ pub fn Plain.unused_id(self, prefix: Str) -> Code {
   }
 }
 
-// Returns the entries that it added, in order.
+// Returns the merges and refusals of its reply, in order.
 pub fn Plain.coarsen(edit self, prefix: Str, limits: Limits) -> List<Report> {
+  held = @history.filter(entry => entry.outcome == "refused").map(entry => copy entry.basins)
   var reports = List<Report>()
   for group in @groups(limits) {
     if group.size > 1 { reports.push(@merge(group, @unused_id(prefix))) }
@@ -296,8 +297,17 @@ pub fn Plain.coarsen(edit self, prefix: Str, limits: Limits) -> List<Report> {
   barriers = @links().filter(link => link.protected == true)
   for at, a in ids {
     for b in ids[at + 1..] {
-      if not between(barriers, [copy a], [copy b]).is_empty() and @share_a_level(a, b) {
-        reports.push(@merge([copy a, copy b], @unused_id(prefix)))
+      if between(barriers, [copy a], [copy b]).is_empty() or not @share_a_level(a, b) { continue }
+      (basins, new_basin) = ([copy a, copy b], @unused_id(prefix))
+      if held.has([copy a, copy b]) or held.has([copy b, copy a]) {
+        reports.push(Report {
+          outcome: "refused",
+          new_basin,
+          basins,
+          obstacles: @obstacles(basins),
+        })
+      } else {
+        reports.push(@merge(basins, new_basin))
       }
     }
   }
