@@ -18,8 +18,9 @@ None.
 8. Dropping refusals changes no model, no trace, no merge that was made, and no other network.
 9. Uploading a download gives exactly the same model, whenever it fits the limit.
 10. A coarsening happens whole or not at all. It leaves the same model, traces, history and
-    `dropped_refusals` as sending its merges and refusals by hand, in order, and gives the same reply
-    as a preview of the unchanged network. A preview changes nothing.
+    `dropped_refusals` as sending its merges and refusals by hand, in order, leaving out the refusals
+    that it skips. It gives the same reply as a preview of the unchanged network. A preview changes
+    nothing.
 11. A coarsening only joins two groups to more than `max_area` if one of them is a sliver, which is a
     group under `min_area`. It never merges a kept basin, or removes a kept pump.
 12. A coarsening never merges past `target_basins`. If it stops above that, or none is given, no two
@@ -28,6 +29,8 @@ None.
     other. Without `min_area` nothing is a sliver, and the reply has no `slivers`.
 14. Filtering a history by a basin lists just the merge that made it, and the merges and refusals that
     its land has been part of since.
+15. A coarsening that's repeated and merges nothing leaves the history as it was, so long as its
+    refusals are all still there.
 
 ## Other rules
 
@@ -74,8 +77,9 @@ None.
   goes to the group whose first id comes first. Ids are ordered as in a download, so c10 is before c2.
 - Each group of two or more is one merge, with its basins in id order. The merges go by their first
   ids. Each new id is the prefix and the lowest number from 1 up that gives an id never yet used.
-- After the merges, a coarsening records a refusal for each pair of basins that share a target level
+- After the merges, a coarsening lists a refusal for each pair of basins that share a target level
   and have a protected barrier between them, unless either is kept. Their areas and the target don't
   matter. The pairs are in id order, and all have the next unused id as their `new_basin`.
 - A coarsening's refusals count as new one at a time, so its later ones can drop its earlier ones.
-  Its reply still lists them all.
+  They can also drop the entry that another was skipped for, and the next coarsening then records that
+  refusal again. Its reply still lists them all.

@@ -94,10 +94,13 @@ A coarsening and its preview take these, of which `max_area` or `target_basins` 
 
 Both get 200 with `basins_before`, `basins_after`, the `merges`, and the `refusals` that show what
 protected barriers prevented. Each has its `new_basin` and `basins`, and its `removed_links` or
-`obstacles`. A coarsening adds them to the history in that order. Given `min_area`, the reply also has
-`slivers`, the ids of the resulting basins that are still under it. [NOTES.md](NOTES.md) says how the
-groups are chosen. It takes under a second on 5,000 basins, and up to half a minute on the largest
-model.
+`obstacles`. Given `min_area`, the reply also has `slivers`, the ids of the resulting basins that are
+still under it. [NOTES.md](NOTES.md) says how the groups are chosen. It takes under a second on 5,000
+basins, or several with much rain, and up to half a minute on the largest model.
+
+A coarsening adds its merges and then its refusals to the history. It skips a refusal if, when it
+began, the history held one of exactly those two basins, in either order and under any `new_basin`.
+That drops nothing, and the reply still lists it. A merge that's refused by hand is always recorded.
 
 ## The model
 
@@ -235,7 +238,8 @@ gauge or rain is on, a pump's direction, or whether a merge was allowed.
 - Noticing that a history is full, finding its earlier refusals with their sizes and barriers, and
   deleting and counting the ones that were chosen.
 - That a coarsening leaves the same model, traces, history and `dropped_refusals` as merging by hand,
-  and is saved whole or not at all. That includes picking out the part of the model to save.
+  and is saved whole or not at all. That includes picking out the part of the model to save, and
+  skipping just the refusals that the history already has.
 - Finding the ids that a network once had, and taking the lowest number for a new one. The order of a
   coarsening's merges and refusals, that no pair is refused twice or across target levels, and a
   refusal's `new_basin`.

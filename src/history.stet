@@ -53,20 +53,35 @@ pub fn record(edit tx: Tx, rows: Writable, attempt: Attempt) -> Entry {
   entry
 }
 
-// Leaves what recording each in turn would. These refusals all name a barrier, so a full history
-// drops them last, and in order. That's why it's enough to make room once, for the last of them.
+// Leaves what recording each in turn would, but skips a refusal of two basins that the history
+// already has. These refusals all name a barrier, so a full history drops them last, and in order.
+// That's why it's enough to make room once, for the last of them.
 pub fn record_all(edit tx: Tx, rows: Writable, merges: [Attempt], refusals: [Attempt]) {
   require refusals.all(refusal => refusal.names_barrier())
 
   _ = tx.insert_all(rows.merges, merges)
   if refusals.is_empty() { return }
 
+  held = refused_pairs(edit tx, rows)
+  new = refusals.filter(refusal => not held.has(refusal.basins.sorted()))
+  if new.is_empty() { return }
+
   // There can be twenty times as many as a history keeps. The rest would only be deleted again.
-  latest = refusals.last_items(retention.max_refusals)
+  latest = new.last_items(retention.max_refusals)
   _ = tx.insert_all(rows.merges, latest)
-  count_dropped(edit tx, rows, refusals.size - latest.size)
+  count_dropped(edit tx, rows, new.size - latest.size)
   last = tx.one<Id<Merges>>("select id from {rows.merges} order by id desc limit 1")
   drop_refusals_before(edit tx, rows, row.required(last))
+}
+
+// Returns the basins, in id order, of each refusal that has just two.
+fn refused_pairs(edit tx: Tx, rows: Writable) -> Set<List<Code>> {
+  // Two ids are always within that size, which saves unpacking a long list only to count it.
+  pairs = tx.all<List<Code>>("""
+    select basins from {rows.merges}
+    where outcome = 'refused' and pg_column_size(basins) < 1000 and cardinality(basins) = 2
+    """)
+  Set.of(pairs.map(pair => pair.sorted()))
 }
 
 data Usage is Row { entries: Int, bytes: Int }
