@@ -1,0 +1,61 @@
+"""Brings about the database's routine cleanup at chosen moments, and times deletes."""
+import concurrent.futures
+import os
+import subprocess
+import time
+
+from service import CHANNEL, call, linked_basins, sql, upload
+
+TABLES = ["network", "total", "basin", "link", "gauge", "scenario", "rain", "merge_attempt"]
+
+
+def rainy_row(basins, scenarios=1, steps=1):
+    """Channels join the basins in a row. Each has a gauge, and rain in every scenario."""
+    ids = [f"b{n}" for n in range(basins)]
+    names = ["storm"] if scenarios == 1 else [f"s{n}" for n in range(scenarios)]
+    return {
+        **linked_basins(ids, [(a, b, CHANNEL) for a, b in zip(ids, ids[1:])]),
+        "gauges": [{"id": id, "basin": id} for id in ids],
+        "scenarios": [{"id": name, "step_minutes": 5, "steps": steps} for name in names],
+        "rainfall": [{"scenario": name, "basin": id, "area": 1, "depths": [1] * steps} for name in names for id in ids],
+    }
+
+
+def stop_autovacuum():
+    sql(";".join(f"alter table {table} set (autovacuum_enabled = off)" for table in TABLES))
+
+
+def clean_up():
+    """As autovacuum does, it skips a table that's locked."""
+    sql(f"vacuum (analyze, skip_locked) {', '.join(TABLES)}")
+
+
+def upload_during_cleanup(model):
+    """An upload takes its account's lock last, so holding that stops it with all its rows written."""
+    command = ["psql", "-XAtq", os.environ["DATABASE_URL"]]
+    with concurrent.futures.ThreadPoolExecutor() as pool:
+        with subprocess.Popen(command, stdin=subprocess.PIPE, stdout=subprocess.PIPE, text=True) as holder:
+
+            def ask(query):
+                print(query + ";", file=holder.stdin, flush=True)
+                return holder.stdout.readline().strip()
+
+            ask("select pg_advisory_lock(hashtextextended('public.account', 1))")
+            uploading = pool.submit(upload, model)
+            while ask("select count(*) from pg_locks where not granted and pg_backend_pid() = any(pg_blocking_pids(pid))") == "0":
+                assert not uploading.done(), uploading.result()
+                time.sleep(0.05)
+            clean_up()
+        return uploading.result()
+
+
+def time_delete(network):
+    started = time.monotonic()
+    call(204, "DELETE", network)
+    return time.monotonic() - started
+
+
+def delete_about_as_quickly(network, seconds_when_new):
+    """The margin is for a machine that's busy with the other scripts."""
+    took, allowed = time_delete(network), 3 * seconds_when_new + 5
+    assert took < allowed, f"the delete took {took:.0f} s, and may take {allowed:.0f} s"
