@@ -49,6 +49,14 @@ def upload_during_cleanup(model):
         return uploading.result()
 
 
+def add_networks_of_others(modelers):
+    """Each new modeler gets as many networks as they may keep. Those are empty, to save time."""
+    sql(f"""
+        with team as (
+          insert into account (name, role) select n, 'modeler' from generate_series(1, {modelers}) as n returning id)
+        insert into network (name, owner_id, levels) select 'Other', id, array[0] from team, generate_series(1, 1000)""")
+
+
 def time_delete(network):
     started = time.monotonic()
     call(204, "DELETE", network)
