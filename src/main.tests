@@ -1918,6 +1918,8 @@ test "a copy can't be saved with more or less land or storage than its upload" {
   })
 }
 
+const dangling: Str = "a link to another record doesn't allow this change"
+
 test "a copy can't be saved with a link, a gauge or rain lost or altered" {
   with_merged_copy(() => {
     expect_refused("copy_has_totals_of_upload", [
@@ -1931,13 +1933,113 @@ test "a copy can't be saved with a link, a gauge or rain lost or altered" {
       "update rain set depths = array[depths[2], depths[1]] where basin = 'west'",
     ])
 
-    // These break a foreign key.
-    expect_refused("a link to another record doesn't allow this change", [
+    // Only the upload still has this basin.
+    expect_refused(dangling, [
       "update gauge set basin = 'north' where basin = 'west'",
       "update rain set basin = 'north' where basin = 'west'",
       "update link set from_basin = 'north' where from_basin = 'west'",
       "update link set to_basin = 'north' where to_basin = 'west'",
     ])
+  })
+}
+
+test "a basin or a scenario can't go or be renamed while anything refers to it" {
+  with_server(() => {
+    // Each of these basins has just one thing on it. The others have nothing, and only make the
+    // statements longer, since more than 50 ids are looked for in another way.
+    ids: List<Code> = ["from", "to", "gauged", "wet"]
+    basin = Basin { id: "b", area: 1, target_level: 0, storage: [1] }
+    model = Model {
+      levels: [0],
+      basins: (ids + List.filled_by(each(0, 60), n => Code("b{n}"))).map(id => Basin {
+        ..basin,
+        id,
+      }),
+      links: [Link { id: "c", kind: :channel, from: "from", to: "to" }],
+      gauges: [Gauge { id: "g", basin: "gauged" }],
+      scenarios: polder().scenarios,
+      rainfall: [Rain { scenario: "storm", basin: "wet", area: 1, depths: [1, 2] }],
+    }
+
+    _ = copy_of(admin(), upload_model(model))
+    for id in ids {
+      expect_refused(dangling, [
+        "delete from basin where network_id = 2 and (id = {id} or id like 'b%')",
+        "update basin set id = 'x' || id where network_id = 2 and (id = {id} or id like 'b%')",
+      ])
+    }
+
+    expect_refused(dangling, [
+      "delete from scenario where network_id = 2",
+      "update scenario set id = 'calm' where network_id = 2",
+      "update rain set scenario = 'calm' where network_id = 2",
+      "insert into rain values (2, 'calm', 'wet', 1, array[1, 2])",
+      "insert into rain values (2, 'storm', 'sea', 1, array[1, 2])",
+      "insert into gauge values (2, 'new', 'sea')",
+      "insert into link values (2, 'new', 'channel', 'sea', 'to')",
+      "insert into link values (2, 'new', 'channel', 'from', 'sea')",
+    ])
+  })
+}
+
+fn shut_gate_for_a_second() {
+  with db.Pool = db.new_pool(), db.Db = test_db.of_scene() {
+    db.transaction_no_retry(tx => {
+      _ = tx.one<Text>("select pg_advisory_xact_lock(1)")
+      wait(1s)
+    })
+  }
+}
+
+// Runs the statements in one transaction, which only commits once the gate is open.
+fn commits_at_gate(is_serializable: Bool, statements: [sql.Statement]) -> Bool {
+  with db.Pool = db.new_pool(), db.Db = test_db.of_scene() {
+    (if is_serializable {
+      db.serializable(tx => run_to_gate(edit tx, statements))
+    } else {
+      db.read_committed(tx => run_to_gate(edit tx, statements))
+    }) catch _ {
+      return false
+    }
+  }
+
+  true
+}
+
+fn run_to_gate(edit tx: db.Tx, statements: [sql.Statement]) {
+  for statement in statements { _ = tx.execute_and_count(statement) }
+  _ = tx.one<Text>("select pg_advisory_xact_lock_shared(1)")
+}
+
+test "when one program moves a gauge to a basin that another is removing, only the first commits" {
+  with_merged_copy(() => {
+    (mover, serializable_one) = (each(1, 2), each(none, some(1), some(2)))
+    committed = tasks.map_index(3, at => {
+      if at == 0 {
+        shut_gate_for_a_second()
+        return true
+      }
+
+      wait(300ms * at)
+      if at == mover {
+        return commits_at_gate(serializable_one == at, [
+          "update gauge set basin = 'river' where basin = 'west'",
+        ])
+      }
+
+      commits_at_gate(serializable_one == at, [
+        "insert into basin select 2, 'sea', area, target_level, storage from basin where network_id = 2 and id = 'river'",
+        "update link set from_basin = 'sea' where network_id = 2 and from_basin = 'river'",
+        "update link set to_basin = 'sea' where network_id = 2 and to_basin = 'river'",
+        "delete from basin where network_id = 2 and id = 'river'",
+        """
+          insert into merge_attempt (network_id, outcome, new_basin, basins, removed_links, modeler_id)
+          values (2, 'merged', 'sea', array['river'], '[]', 1)
+          """,
+      ])
+    })
+
+    expect committed[1] and not committed[2]
   })
 }
 
