@@ -31,6 +31,8 @@ None.
     its land has been part of since.
 15. A coarsening that's repeated and merges nothing leaves the history as it was, so long as its
     refusals are all still there.
+16. Deleting a network takes about as long as on a new database, whatever was stored or deleted before,
+    and whenever the database last did its routine cleanup.
 
 ## Other rules
 

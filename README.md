@@ -227,7 +227,8 @@ Whichever route or program writes, a transaction is refused unless:
 Storage, originals, links, gauges, scenarios and rain are compared by running checksums of 64-bit
 hashes, so that a merge doesn't have to read the whole network. Those catch a mistake, but not a
 forgery, a `truncate` or a write to the checksums' own table. They don't check which basin a link, a
-gauge or rain is on, a pump's direction, or whether a merge was allowed.
+gauge or rain is on, a pump's direction, or whether a merge was allowed. Triggers check exactly that each
+one's basin and scenario exist, though they don't see a `truncate` either.
 
 ### Only tested
 
@@ -243,11 +244,11 @@ gauge or rain is on, a pump's direction, or whether a merge was allowed.
 - Finding the ids that a network once had, and taking the lowest number for a new one. The order of a
   coarsening's merges and refusals, that no pair is refused twice or across target levels, and a
   refusal's `new_basin`.
-- Signing in, roles, who owns a network, deleting one, and the quotas.
+- Signing in, roles, who owns a network, deleting one and how long that takes, and the quotas.
 - That writes take turns, and that one account's requests don't hold up another's.
 
 The tests compare the server's merges, coarsenings, refusals, models, history and traces with a plain
 model of the rules. They race writes with each other, start reads at every stage of a merge or a delete,
 crash the server during a merge and a coarsening, send the database writes that it has to refuse, and
-run models of the largest size. Two scripts time the routes on databases with different pasts. Those in
-slow/ aren't part of the gate. The scripts need `psql`.
+run models of the largest size. Scripts time the routes on databases with different pasts, and the
+`basin` filter on the largest history. Those in slow/ aren't part of the gate. The scripts need `psql`.

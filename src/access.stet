@@ -136,6 +136,9 @@ pub fn lock_and_count_own(modeler: Modeler, edit tx: Tx) -> Int {
 }
 
 // ## A network's contents
+// The library needs `outlives` on a column that names a row and has no foreign key. But no link,
+// gauge or rain can outlive its basin or scenario, since database.stet has a `keep_reference` for
+// each.
 
 pub type Basins {}
 
@@ -151,7 +154,7 @@ Links is tables.OfParent {
   Parent = Networks
   name = "link"
   parent_column = "network_id"
-  mentions = ["from_basin", "to_basin"]
+  outlives = ["from_basin", "to_basin"]
 }
 
 pub type Gauges {}
@@ -160,7 +163,7 @@ Gauges is tables.OfParent {
   Parent = Networks
   name = "gauge"
   parent_column = "network_id"
-  mentions = ["basin"]
+  outlives = ["basin"]
 }
 
 pub type Scenarios {}
@@ -177,7 +180,7 @@ Rainfall is tables.OfParent {
   Parent = Networks
   name = "rain"
   parent_column = "network_id"
-  mentions = ["scenario", "basin"]
+  outlives = ["scenario", "basin"]
 }
 
 pub type Merges {}

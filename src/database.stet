@@ -352,5 +352,97 @@ pub Migrations is db.Schema {
       "add_dropped_refusals",
       "alter table network add column dropped_refusals bigint not null default 0",
     ),
+
+    // Postgres checks a foreign key with a query for each deleted row, and no statistics can keep
+    // it from ever choosing a plan that reads the whole network each time. So between a network's
+    // rows, `keep_reference` takes the place of one. It checks a statement's rows together, with no
+    // join, and checks nothing in a network that has been deleted.
+    //
+    // The check first writes a total of zero. That has a network's writers take turns, or fail if
+    // their snapshot is too old, so that two can't each miss the other's change. A long list of ids
+    // isn't looked up by `= any`, for the reason that `store.among` gives.
+    db.step(
+      "create_keep_reference",
+      """
+        create function check_reference() returns trigger language plpgsql set jit = off as $check$
+        declare
+          child text := tg_argv[0];
+          reference text := tg_argv[1];
+          parent text := tg_argv[2];
+          touched bigint;
+          ids text[];
+          dangling text;
+        begin
+          for touched in select distinct network_id from changed loop
+            insert into total select id, 'references', 0 from network where id = touched
+            on conflict (network_id, name) do update set amount = 0;
+            continue when not found;
+
+            execute format(
+              'select array(select distinct %I from changed where network_id = $1)',
+              case when tg_table_name = parent then 'id' else reference end)
+            into ids using touched;
+            execute format(
+              'select array(select unnest($2) except select id from %I where network_id = $1 and id = any($2))',
+              parent)
+            into ids using touched, ids;
+            continue when cardinality(ids) = 0;
+
+            execute format(
+              'select unnest($2) intersect
+              select %1$I from %2$I where network_id = $1 and (cardinality($2) > 50 or %1$I = any($2))',
+              reference, child)
+            into dangling using touched, ids;
+            if dangling is not null then
+              raise foreign_key_violation using message =
+                format('%s.%s refers to %s, which is no %s of network %s', child, reference, dangling, parent, touched);
+            end if;
+          end loop;
+          return null;
+        end
+        $check$;
+
+        create function keep_reference(child text, reference text, parent text)
+        returns void language plpgsql as $keep$
+        declare
+          event record;
+        begin
+          for event in
+            select * from (values (child, 'insert', 'new'), (child, 'update', 'new'),
+              (parent, 'delete', 'old'), (parent, 'update', 'old')) as events (table_name, kind, side)
+          loop
+            execute format(
+              'create trigger %I after %s on %I referencing %s table as changed
+              execute function check_reference(%L, %L, %L)',
+              concat_ws('_', 'reference', child, reference, event.kind),
+              event.kind, event.table_name, event.side, child, reference, parent);
+          end loop;
+        end
+        $keep$
+        """,
+    ),
+    db.step(
+      "keep_references_of_link",
+      """
+        alter table link
+          drop constraint link_network_id_from_basin_fkey, drop constraint link_network_id_to_basin_fkey;
+        select keep_reference('link', 'from_basin', 'basin'), keep_reference('link', 'to_basin', 'basin')
+        """,
+    ),
+    db.step(
+      "keep_references_of_gauge",
+      """
+        alter table gauge drop constraint gauge_network_id_basin_fkey;
+        select keep_reference('gauge', 'basin', 'basin')
+        """,
+    ),
+    db.step(
+      "keep_references_of_rain",
+      """
+        alter table rain
+          drop constraint rain_network_id_scenario_fkey, drop constraint rain_network_id_basin_fkey;
+        select keep_reference('rain', 'scenario', 'scenario'), keep_reference('rain', 'basin', 'basin')
+        """,
+    ),
   ]
 }
