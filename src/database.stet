@@ -444,5 +444,27 @@ pub Migrations is db.Schema {
         select keep_reference('rain', 'scenario', 'scenario'), keep_reference('rain', 'basin', 'basin')
         """,
     ),
+
+    // A bad plan for joining a statement's rows to their networks reads every network for each row.
+    // So the totals' triggers, and those that `keep_total` makes later, look up each network once.
+    // `is true` keeps that from becoming a join.
+    db.step(
+      "totals_look_up_each_network_once",
+      """
+        do $$ declare adder record; begin
+          for adder in
+            select oid, case proname when 'keep_total' then '%4$I' else 'changed' end as table_name
+            from pg_proc where proname ~ '_adds_to_|^keep_total$' and pg_function_is_visible(oid)
+          loop
+            execute replace(
+              pg_get_functiondef(adder.oid),
+              'network_id in (select id from network)',
+              format(
+                'network_id in (select id from network where id = any(array(select distinct network_id from %s))) is true',
+                adder.table_name));
+          end loop;
+        end $$
+        """,
+    ),
   ]
 }

@@ -2163,6 +2163,15 @@ test "a copy from before totals were kept can still be merged, and is checked" {
   })
 }
 
+test "a later migration can still start a total, which is then kept" {
+  with_server(() => {
+    expect try_commit(["select keep_total('pumps', 'link', '(kind = ''pump'')::int')"])
+      == "committed"
+    _ = upload(admin())
+    expect test_db.rows("select amount from total where name = 'pumps'")[0][0] == "2"
+  })
+}
+
 // The first and the last of these 10,000 name a barrier.
 const old_refusals: Sql = """
   insert into merge_attempt
