@@ -24,6 +24,34 @@ with Keys, KeyChecks =
 
 fn with_server(scene: fn()) { test_db.run(main, database.Migrations.steps, scene) }
 
+// These three reach the scene's database, as another program would.
+fn query<T: sql.Row + Owned>(statement: sql.Statement<T>) -> List<T> {
+  with db.Pool = db.new_pool(), db.Db = test_db.of_scene() { db.all<T>(statement) }
+}
+
+// Runs the statements in one transaction.
+fn commit(statements: [sql.Statement], is_serializable: Bool = true) {
+  with db.Pool = db.new_pool(), db.Db = test_db.of_scene() {
+    if is_serializable {
+      db.serializable(tx => for statement in statements { tx.execute(statement) })
+    } else {
+      db.read_committed(tx => for statement in statements { tx.execute(statement) })
+    }
+  }
+}
+
+// Takes a lock and keeps it. It asks again each second, so that it's never idle.
+fn hold_lock(lock: sql.Statement<Text>, seconds: Int) {
+  with db.Pool = db.new_pool(), db.Db = test_db.of_scene() {
+    db.transaction_no_retry(
+      tx => for _ in 0..seconds {
+        _ = tx.one<Text>(lock)
+        wait(1s)
+      }
+    )
+  }
+}
+
 fn with_token(name: Str, token: Str) -> TestClient {
   as_user(name).with_header("authorization", "Bearer {token}")
 }
@@ -349,14 +377,19 @@ fn refuse_often(modeler: TestClient, network: Str, basins: [Text], times: Int) {
   repeat_refusal(times - 1, post_merge(modeler, network, basins).int_at("id"))
 }
 
-// The ids of a history's entries, oldest first.
-fn entry_ids(network: Str) -> List<Int> {
-  with db.Pool = db.new_pool(), db.Db = test_db.of_scene() {
-    db.all<Int>(
-      "select id from merge_attempt where '/networks/' || network_id = {network} order by id"
-    )
-  }
+type EntryValue {}
+
+// Reads one value from each of a history's entries, oldest first. Through the route, a full history
+// would take a hundred pages.
+fn saved_values<T: sql.Row + Owned>(network: Str, value: sql.Fragment<EntryValue>) -> List<T> {
+  query<T>("""
+    select {value} from merge_attempt where '/networks/' || network_id = {network} order by id
+    """)
 }
+
+fn entry_ids(network: Str) -> List<Int> { saved_values<Int>(network, "id") }
+
+fn names_in_history(network: Str) -> List<Text> { saved_values<Text>(network, "new_basin") }
 
 fn ids_from(first: Int, last: Int) -> List<Int> {
   List.filled_by(last - first + 1, at => first + at)
@@ -461,35 +494,32 @@ test "a retry still gets its obstacles once its entry is dropped, until the copy
 
 // Adds a refusal to network 2, which lists that many basins. Their ids take 32 bytes each.
 fn add_refusal(name: Str, basin_count: Int) {
-  with db.Pool = db.new_pool(), db.Db = test_db.of_scene() {
-    _ = db.execute("""
+  commit([
+    """
       insert into merge_attempt
         (network_id, outcome, new_basin, basins, removed_links, obstacles, modeler_id)
       select 2, 'refused', {name}, array_agg(md5(n::text)), '[]', '\{}', 1
       from generate_series(1, {basin_count}::int) as n
-      """)
-  }
+      """,
+  ])
 }
 
 fn repeat_refusal(times: Int, entry_id: Int = 1) {
-  with db.Pool = db.new_pool(), db.Db = test_db.of_scene() {
-    _ = db.execute("""
+  commit([
+    """
       insert into merge_attempt
         (network_id, outcome, new_basin, basins, removed_links, obstacles, modeler_id)
       select network_id, outcome, new_basin, basins, removed_links, obstacles, modeler_id
       from merge_attempt, generate_series(1, {times}::int) where id = {entry_id}
-      """)
-  }
+      """,
+  ])
 }
 
 fn stored_size(entry_id: Int) -> Int {
-  with db.Pool = db.new_pool(), db.Db = test_db.of_scene() {
-    db.one<Int>("""
-      select pg_column_size(basins) + pg_column_size(removed_links) + pg_column_size(obstacles)
-      from merge_attempt where id = {entry_id}
-      """)
-      else panic("there's such an entry")
-  }
+  query<Int>("""
+    select pg_column_size(basins) + pg_column_size(removed_links) + pg_column_size(obstacles)
+    from merge_attempt where id = {entry_id}
+    """)[0]
 }
 
 test "refusals are kept until they take 256 MiB, wherever their bulk is, and merges go on" {
@@ -768,18 +798,6 @@ fn send_write(write: Write, ann: TestClient, bo: TestClient, anns_copy: Str) -> 
   }
 }
 
-// Holds network 2 for a minute, as a large merge or copy might.
-fn hold_copy_for_a_minute() {
-  with db.Pool = db.new_pool(), db.Db = test_db.of_scene() {
-    db.transaction_no_retry(tx => {
-      for _ in 0..60 {
-        _ = tx.one<Int>("select id from network where id = 2 for update")
-        wait(1s)
-      }
-    })
-  }
-}
-
 test "however many slow requests one account sends, others are answered at once" {
   set_time_limit(120s)
   with_server(() => {
@@ -789,7 +807,8 @@ test "however many slow requests one account sends, others are answered at once"
     statuses = tasks.map_index(count + 2, at => {
       wait(100ms * at)
       if at == 0 {
-        hold_copy_for_a_minute()
+        // A large merge or copy might hold the copy for this long.
+        hold_lock("select id from network where id = 2 for update", seconds: 60)
       } else if at <= count {
         return send_write(slow, ann, ann, draft).status()
       } else {
@@ -972,15 +991,6 @@ fn compare_with_plain(links: LinkPlans, odd_one: Spot?, actions: Actions) {
 
     expect model_of(ann, original) == uploaded
   })
-}
-
-// Each entry's `new_basin`, oldest first. A full history would take a hundred pages to read.
-fn names_in_history(network: Str) -> List<Text> {
-  with db.Pool = db.new_pool(), db.Db = test_db.of_scene() {
-    db.all<Text>(
-      "select new_basin from merge_attempt where '/networks/' || network_id = {network} order by id"
-    )
-  }
 }
 
 // Groups of the polder's originals, by what's in their way at first.
@@ -1307,24 +1317,17 @@ fn request_for(limits: Limits) -> Text {
 
 // All that's saved of a history's entries, apart from their ids and times.
 fn saved_history(network: Str) -> List<Text> {
-  with db.Pool = db.new_pool(), db.Db = test_db.of_scene() {
-    db.all<Text>("""
-      select md5((outcome, new_basin, basins, removed_links, obstacles, names_barrier, modeler_id)::text)
-      from merge_attempt where '/networks/' || network_id = {network} order by id
-      """)
-  }
+  saved_values<Text>(
+    network,
+    "md5((outcome, new_basin, basins, removed_links, obstacles, names_barrier, modeler_id)::text)",
+  )
 }
 
 fn has_refusal_of(network: Str, basins: [Code]) -> Bool {
-  with db.Pool = db.new_pool(), db.Db = test_db.of_scene() {
-    db.one<Int>("""
-      select id from merge_attempt
-      where '/networks/' || network_id = {network} and outcome = 'refused'
-        and basins @> {basins}::text[] and basins <@ {basins}::text[]
-      limit 1
-      """)
-      is not none
-  }
+  saved_values<Bool>(
+    network,
+    "outcome = 'refused' and basins @> {basins}::text[] and basins <@ {basins}::text[]",
+  ).has(true)
 }
 
 // Coarsens the copy, and sends the same merges and refusals by hand to a copy of it, apart from the
@@ -1884,14 +1887,9 @@ fn with_merged_copy(scene: fn()) {
   })
 }
 
-// Runs the statements in one transaction, and returns "committed" or the database's error.
-fn try_commit(statements: [sql.Statement]) -> Text {
-  with db.Pool = db.new_pool(), db.Db = test_db.of_scene() {
-    db.transaction(tx => for statement in statements { tx.execute(statement) }) catch e {
-      return "{e}"
-    }
-  }
-
+// Returns "committed", or the database's error.
+fn try_commit(statements: [sql.Statement], is_serializable: Bool = true) -> Text {
+  commit(statements, is_serializable) catch e { return "{e}" }
   "committed"
 }
 
@@ -1982,33 +1980,10 @@ test "a basin or a scenario can't go or be renamed while anything refers to it" 
   })
 }
 
-fn shut_gate_for_a_second() {
-  with db.Pool = db.new_pool(), db.Db = test_db.of_scene() {
-    db.transaction_no_retry(tx => {
-      _ = tx.one<Text>("select pg_advisory_xact_lock(1)")
-      wait(1s)
-    })
-  }
-}
-
 // Runs the statements in one transaction, which only commits once the gate is open.
-fn commits_at_gate(is_serializable: Bool, statements: [sql.Statement]) -> Bool {
-  with db.Pool = db.new_pool(), db.Db = test_db.of_scene() {
-    (if is_serializable {
-      db.serializable(tx => run_to_gate(edit tx, statements))
-    } else {
-      db.read_committed(tx => run_to_gate(edit tx, statements))
-    }) catch _ {
-      return false
-    }
-  }
-
-  true
-}
-
-fn run_to_gate(edit tx: db.Tx, statements: [sql.Statement]) {
-  for statement in statements { _ = tx.execute_and_count(statement) }
-  _ = tx.one<Text>("select pg_advisory_xact_lock_shared(1)")
+fn commits_at_gate(is_serializable: Bool, take statements: List<sql.Statement>) -> Bool {
+  statements.push("select pg_advisory_xact_lock_shared(1)")
+  try_commit(statements, is_serializable) == "committed"
 }
 
 test "when one program moves a gauge to a basin that another is removing, only the first commits" {
@@ -2016,7 +1991,7 @@ test "when one program moves a gauge to a basin that another is removing, only t
     (mover, serializable_one) = (each(1, 2), each(none, some(1), some(2)))
     committed = tasks.map_index(3, at => {
       if at == 0 {
-        shut_gate_for_a_second()
+        hold_lock("select pg_advisory_xact_lock(1)", seconds: 1)  // This shuts the gate.
         return true
       }
 
