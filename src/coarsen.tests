@@ -1,16 +1,17 @@
 import random
-import ./plain { Plain }
+import ./plain { Plain, Tried }
 import ./samples { polder }
 
-fn Report.entries(self) -> List<plain.Report> {
-  merges = @merges.map(made => plain.Report {
+// The merges and refusals that a coarsening lists, in the plain model's terms.
+pub fn entries_of(report: Report) -> List<Tried> {
+  merges = report.merges.map(made => Tried {
     outcome: "merged",
     new_basin: made.new_basin,
     basins: made.basins,
     removed_links: made.removed_links,
   })
 
-  merges + @refusals.map(refused => plain.Report {
+  merges + report.refusals.map(refused => Tried {
     outcome: "refused",
     new_basin: refused.new_basin,
     basins: refused.basins,
@@ -50,7 +51,7 @@ test "two coarsenings in a row do what a plain model's merges and refusals do" (
   for _ in 0..2 {
     limits = plain.random_limits(edit rng, model)
     done = coarsen(model, former_ids, "c", limits)
-    expect done.report.entries() == expected.coarsen("c", limits)
+    expect entries_of(done.report) == expected.coarsen("c", limits)
     expect done.report.slivers == expected.slivers(limits)
     expect done.report.basins_before == model.basins.size
     model = as_downloaded(done.model)

@@ -8,10 +8,10 @@ import server/access_test { Customer }
 import server/db { Schema }
 import server/scenarios { Reply, TestClient, anonymous, as_user, kill, set_peer, start, wait }
 import server/test_db
+import ./coarsen { Report, entries_of }
 import ./grouping { Limits }
 import ./model { Area, Basin, Code, Gauge, Link, Model, Rain }
-import ./obstacles { Obstacles }
-import ./plain { LinkPlan, LinkPlans, Plain, Report, Spot }
+import ./plain { LinkPlan, LinkPlans, Plain, Tried, Spot }
 import ./samples { polder, polder_upload }
 
 with scenarios
@@ -50,6 +50,15 @@ fn hold_lock(lock: sql.Statement<Text>, seconds: Int) {
       }
     )
   }
+}
+
+// The first eight steps end with `create_merge_attempt`. They leave every table of a network's
+// contents and its history, but no totals, rules or triggers, and no `names_barrier`.
+const steps_before_totals = 8
+
+// Puts these rows in a database from that time, so that the server runs the other steps on them.
+fn with_old_database(inserts: [Sql], scene: fn()) {
+  test_db.run(main, database.Migrations.steps[..steps_before_totals], inserts: inserts, scene)
 }
 
 fn with_token(name: Str, token: Str) -> TestClient {
@@ -99,7 +108,7 @@ test "an account always has exactly one token that works" {
 const second_admin_token: Sql = "update account set token_hash = sha256('second')"
 
 test "a second token that the first admin was once given no longer works" {
-  test_db.run(main, database.Migrations.steps[..8], inserts: [second_admin_token], () => {
+  with_old_database([second_admin_token], () => {
     expect with_token("admin", "second").get("/networks").status() == 401
     expect admin().get("/networks").status() == 200
     expect_refused("a value is invalid", ["update account set token_hash = sha256('third')"])
@@ -935,23 +944,22 @@ test "the server agrees with a plain model on a merge of many basins" {
       uploaded.rainfall.push(Rain { scenario: "storm", basin: id, area: 1, depths: [1, 2] })
     }
 
-    body = json.object().put("name", "Ring").put("model", uploaded).finish()
-    (draft, group) = (copy_of(admin(), upload(admin(), body)), ids[..each(50, 51)])
+    (draft, group) = (copy_of(admin(), upload_model(admin(), uploaded)), ids[..each(50, 51)])
     var expected = Plain(uploaded)
-    report = expected.merge(group.map(id => id), "new")
-    expect json.decode<Report>(post_merge(admin(), draft, group).body) == report
+    tried = expected.merge(group.map(id => id), "new")
+    expect json.decode<Tried>(post_merge(admin(), draft, group).body) == tried
     expect model_of(admin(), draft) == expected.model()
 
     trace = admin().get("{draft}/trace/new")
     expect trace.json_at("originals") == json.encode(expected.originals("new"))
-    expect json.decode<List<Report>>(trace.json_at("merges")) == [report]
+    expect json.decode<List<Tried>>(trace.json_at("merges")) == [tried]
   })
 }
 
 fn compare_with_plain(links: LinkPlans, odd_one: Spot?, actions: Actions) {
   with_server(() => {
     (ann, uploaded) = (add_account("ann"), plain.small_model(links, odd_one))
-    original = upload(ann, json.object().put("name", "Small").put("model", uploaded).finish())
+    original = upload_model(ann, uploaded)
     var draft = copy_of(ann, original), expected = Plain(uploaded)
     for at, action in actions {
       spots: List<Int> = match action {
@@ -965,13 +973,13 @@ fn compare_with_plain(links: LinkPlans, odd_one: Spot?, actions: Actions) {
 
       group = Set.of(spots.map(spot => copy expected.homes["b{spot}"])).keys()
       if group.size < 2 { continue }
-      (reply, report) = (post_merge(ann, draft, group, "m{at}"), expected.merge(group, "m{at}"))
-      expect reply.status() == if report.outcome == "merged" { 201 } else { 409 }
-      expect json.decode<Report>(reply.body) == report
+      (reply, tried) = (post_merge(ann, draft, group, "m{at}"), expected.merge(group, "m{at}"))
+      expect reply.status() == if tried.outcome == "merged" { 201 } else { 409 }
+      expect json.decode<Tried>(reply.body) == tried
       expect model_of(ann, draft) == expected.model()
     }
 
-    expect json.decode<List<Report>>(ann.get("{draft}/merges").json_at("items")) == expected.history
+    expect json.decode<List<Tried>>(ann.get("{draft}/merges").json_at("items")) == expected.history
     download = ann.get("{draft}/model").body
     expect download_again(download) == download
 
@@ -986,7 +994,7 @@ fn compare_with_plain(links: LinkPlans, odd_one: Spot?, actions: Actions) {
       detail = ann.get("{draft}/trace/{basin.id}")
       expect detail.json_at("basin") == json.encode(basin)
       expect detail.json_at("originals") == json.encode(originals)
-      expect json.decode<List<Report>>(detail.json_at("merges")) == expected.merges_into(basin.id)
+      expect json.decode<List<Tried>>(detail.json_at("merges")) == expected.merges_into(basin.id)
     }
 
     expect model_of(ann, original) == uploaded
@@ -1012,16 +1020,16 @@ fn compare_full_history(before: Turns, fills_with_dike: Bool, room: Room, after:
     var draft = copy_of(admin(), upload(admin())), expected = Plain(polder())
     filler = Turn.try_group(if fills_with_dike { :dike } else { :levels })
     for at, turn in before + [filler] + after {
-      if turn is :try_group(tried) {
-        group = Set.of(tried.originals.words().map(id => copy expected.homes[id])).keys()
+      if turn is :try_group(chosen) {
+        group = Set.of(chosen.originals.words().map(id => copy expected.homes[id])).keys()
         if group.size < 2 { continue }
         reply = post_merge(admin(), draft, group, "m{at}")
-        report = expected.merge(group, "m{at}")
-        expect json.try_decode<Report>(reply.body) == report
+        tried = expected.merge(group, "m{at}")
+        expect json.try_decode<Tried>(reply.body) == tried
         if at == before.size {
           times = 10_000 - room - expected.history.count(entry => entry.outcome == "refused")
           repeat_refusal(times, reply.int_at("id"))
-          expected.history.grow_by(times, report)
+          expected.history.grow_by(times, tried)
         }
       } else {
         draft = copy_of(admin(), draft)
@@ -1126,33 +1134,9 @@ fn post_coarsen(modeler: TestClient, network: Str, body: Str = to_one_basin) -> 
   modeler.post("{network}/coarsen", body)
 }
 
-data Tried is json.Json {
-  new_basin: Code,
-  basins: List<Code>,
-  removed_links: List<Link> = [],
-  obstacles: Obstacles? = none,
-}
+fn report_in(reply: Reply) -> Report { json.decode_strict<Report>(reply.body) }
 
-// The entries that a coarsening's reply lists.
-fn entries_in(reply: Reply) -> List<Report> {
-  ["merges", "refusals"].flat_map(
-    list => json.decode<List<Tried>>(reply.json_at(list)).map(tried => Report {
-      outcome: if list == "merges" { "merged" } else { "refused" },
-      new_basin: tried.new_basin,
-      basins: tried.basins,
-      removed_links: tried.removed_links,
-      obstacles: tried.obstacles,
-    })
-  )
-}
-
-data Leftovers is json.Json { slivers: List<Code>? = none }
-
-fn slivers_in(reply: Reply) -> List<Code>? { json.decode<Leftovers>(reply.body).slivers }
-
-fn history_of(network: Str) -> List<Report> {
-  json.decode<List<Report>>(admin().get("{network}/merges?limit=100").json_at("items"))
-}
+fn entries_in(reply: Reply) -> List<Tried> { entries_of(report_in(reply)) }
 
 // Gives the counts, then each merge with the links that it removed, and each refusal with its
 // barriers. It ends with any list of slivers.
@@ -1162,7 +1146,7 @@ fn outline(reply: Reply) -> Text {
     "; {entry.outcome} {entry.new_basin} of {entry.basins.join(" ")} ({links.map(link => copy link.id).join(" ")})"
   })
 
-  slivers = slivers_in(reply).map(ids => "; slivers ({ids.join(" ")})") else ""
+  slivers = report_in(reply).slivers.map(ids => "; slivers ({ids.join(" ")})") else ""
   "{reply.int_at("basins_before")} to {reply.int_at("basins_after")}" + entries.join("") + slivers
 }
 
@@ -1230,13 +1214,13 @@ test "a kept basin is neither merged nor refused, and a trace goes through earli
     trace = admin().get("{draft}/trace/c1")
     expect json.decode<List<Basin>>(trace.json_at("originals")).map(basin => copy basin.id)
       == ["east", "north", "south"]
-    expect json.decode<List<Report>>(trace.json_at("merges")).map(entry => copy entry.new_basin)
+    expect json.decode<List<Tried>>(trace.json_at("merges")).map(entry => copy entry.new_basin)
       == ["fields", "c1"]
   })
 }
 
-fn upload_model(model: Model) -> Text {
-  upload(admin(), json.object().put("name", "Small").put("model", model).finish())
+fn upload_model(modeler: TestClient, model: Model) -> Text {
+  upload(modeler, json.object().put("name", "Small").put("model", model).finish())
 }
 
 test "a pump is kept unless the request says otherwise, and ties go to the first id" {
@@ -1250,7 +1234,7 @@ test "a pump is kept unless the request says otherwise, and ties go to the first
     }
 
     ring.links.push(Link { id: "lift", kind: :pump, from: "p4", to: "p1", capacity: 2 })
-    original = upload_model(ring)
+    original = upload_model(admin(), ring)
     draft = copy_of(admin(), original)
     expect outline(post_coarsen(admin(), draft, `{"prefix":"p","target_basins":1}`))
       == "4 to 2; merged p5 of p1 p2 (c1); merged p6 of p3 p4 (c3)"
@@ -1337,7 +1321,7 @@ fn coarsen_beside_hand(draft: Str, body: Str) -> Reply {
   reply = post_coarsen(admin(), draft, body)
   expect reply.status() == 200 and reply.body == previewed.body
   for entry in entries_in(reply).filter(one => not has_refusal_of(by_hand, one.basins)) {
-    expect json.decode<Report>(post_merge(admin(), by_hand, entry.basins, entry.new_basin).body)
+    expect json.decode<Tried>(post_merge(admin(), by_hand, entry.basins, entry.new_basin).body)
       == entry
   }
 
@@ -1356,14 +1340,14 @@ test "coarsenings agree with a plain model, with their previews, and with mergin
   with_server(() => {
     var rng = random.new(seed)
     var expected = Plain(plain.random_model(edit rng))
-    draft = copy_of(admin(), upload_model(expected.upload))
+    draft = copy_of(admin(), upload_model(admin(), expected.upload))
     for _ in 0..2 {
       before = expected.model()
       limits = plain.random_limits(edit rng, before)
       reply = coarsen_beside_hand(draft, request_for(limits))
       expect entries_in(reply) == expected.coarsen("c", limits)
       expect model_of(admin(), draft) == expected.model()
-      expect slivers_in(reply) == expected.slivers(limits)
+      expect report_in(reply).slivers == expected.slivers(limits)
       expect reply.int_at("basins_before") == before.basins.size
       expect reply.int_at("basins_after") == expected.model().basins.size
     }
@@ -1396,7 +1380,7 @@ test "a coarsening's refusals drop the same ones from a nearly full history as t
   with_server(() => {
     var model = all_diked(3)
     model.basins.push(Basin { id: "far", area: 1, target_level: 0, storage: [1] })
-    draft = copy_of(admin(), upload_model(model))
+    draft = copy_of(admin(), upload_model(admin(), model))
     (without_dike, room) = each((1, 3), (1, 1), (1, 0), (4, 0))
     refuse_often(admin(), draft, ["b000", "b001", "b002"], 10_000 - without_dike - room)
     refuse_often(admin(), draft, ["b000", "far"], without_dike)
@@ -1408,7 +1392,7 @@ test "a coarsening's refusals drop the same ones from a nearly full history as t
 test "a coarsening's refusals drop the same ones from 256 MiB of history as they would by hand" {
   set_time_limit(120s)
   with_server(() => {
-    draft = copy_of(admin(), upload_model(all_diked(5)))
+    draft = copy_of(admin(), upload_model(admin(), all_diked(5)))
     add_refusal("x", 29_000)
     _ = post_merge(admin(), draft, ["b003", "b004"], "c1")
 
@@ -1424,16 +1408,16 @@ test "a coarsening's refusals drop the same ones from 256 MiB of history as they
 test "a coarsening with more refusals than a history keeps lists them all, and keeps the last" {
   set_time_limit(120s)
   with_server(() => {
-    draft = copy_of(admin(), upload_model(all_diked(142)))
+    draft = copy_of(admin(), upload_model(admin(), all_diked(142)))
     _ = post_merge(admin(), draft, ["b139", "b140", "b141"])
     entries = entries_in(post_coarsen(admin(), draft))
     expect entries.size == 10_011 and dropped(draft) == 12
     expect names_in_history(draft) == List<Text>.filled(10_000, "c1")
-    expect history_of(draft) == entries[11..111]
+    expect history_of(draft) == entries[11..]
 
     // The next one only records the 11 that were dropped.
     expect entries_in(post_coarsen(admin(), draft)) == entries and dropped(draft) == 23
-    expect history_of(draft) == entries[22..122]
+    expect history_of(draft) == entries[22..] + entries[..11]
   })
 }
 
@@ -1502,7 +1486,7 @@ fn upload_areas(areas: [(Code, Area)], channels: [(Code, Code)]) -> Text {
     model.links.push(Link { id: "k{at + 1}", kind: :channel, from, to })
   }
 
-  upload_model(model)
+  upload_model(admin(), model)
 }
 
 fn upload_row(area_of_b: Area = 90) -> Text {
@@ -1602,7 +1586,7 @@ test "with no sliver in the network, min_area only adds an empty list to the rep
 
 test "a sliver with only a dike to its neighbor is listed, the dike is shown, and a retry says so too" {
   with_server(() => {
-    draft = copy_of(admin(), upload_model(all_diked(2)))
+    draft = copy_of(admin(), upload_model(admin(), all_diked(2)))
     retrying = admin().with_header("idempotency-key", "k")
     for _ in 0..2 {
       expect outline(post_coarsen(retrying, draft, `{"prefix":"c","max_area":5,"min_area":5}`))
@@ -1634,12 +1618,12 @@ test "min_area has to be an area, with a max_area that's at least as large" {
 
 // ## Following a basin through the history
 
-// Reads every page of the history, under a filter.
-fn listed(network: Str, filter: Str, limit: Int = 100) -> List<Report> {
-  var entries = List<Report>(), after = ""
+// Reads every page of the history, under any filter.
+fn history_of(network: Str, filter: Str = "", limit: Int = 100) -> List<Tried> {
+  var entries = List<Tried>(), after = ""
   loop {
     page = admin().get("{network}/merges?{filter}&limit={limit}&after={after}")
-    entries.append(json.decode<List<Report>>(page.json_at("items")))
+    entries.append(json.decode<List<Tried>>(page.json_at("items")))
     after = json.parse(page.body).at("next").opt_text() else return entries
   }
 }
@@ -1650,14 +1634,14 @@ test "a refusal is found by each original that it held back, after a coarsening 
     expect outline(post_coarsen(admin(), draft)) == outline_of_polder
     entries = history_of(draft)
     for basin in ["town", "south", "east", "north"] {
-      expect listed(draft, "outcome=refused&basin={basin}") == entries[2..]
+      expect history_of(draft, "outcome=refused&basin={basin}") == entries[2..]
     }
 
     for basin in ["town", "c1"] {
-      expect listed(draft, "basin={basin}") == [0, 2].map(at => copy entries[at])
+      expect history_of(draft, "basin={basin}") == [0, 2].map(at => copy entries[at])
     }
 
-    for basin in ["river", "c3", "nope"] { expect listed(draft, "basin={basin}").is_empty() }
+    for basin in ["river", "c3", "nope"] { expect history_of(draft, "basin={basin}").is_empty() }
   })
 }
 
@@ -1674,15 +1658,15 @@ test "a basin is followed forward through several merges, and not back through t
     (network, limit) =
       (if each(false, true) { copy_of(admin(), draft) } else { draft }, each(1, 100))
     for basin in ["north", "fields"] {
-      expect listed(network, "basin={basin}", limit) == entries[..4]
+      expect history_of(network, "basin={basin}", limit) == entries[..4]
     }
 
     for basin in ["east", "wide"] {
-      expect listed(network, "basin={basin}", limit) == entries[2..4]
+      expect history_of(network, "basin={basin}", limit) == entries[2..4]
     }
 
-    expect listed(network, "basin=town", limit) == [1, 4].map(at => copy entries[at])
-    expect listed(network, "basin=all", limit).is_empty()
+    expect history_of(network, "basin=town", limit) == [1, 4].map(at => copy entries[at])
+    expect history_of(network, "basin=all", limit).is_empty()
   })
 }
 
@@ -1701,7 +1685,7 @@ fn two_pairs() -> Model {
 
 test "a refusal isn't listed under the basin that later takes the id that it asked for" {
   with_server(() => {
-    draft = copy_of(admin(), upload_model(two_pairs()))
+    draft = copy_of(admin(), upload_model(admin(), two_pairs()))
     if each(false, true) {
       expect post_merge(admin(), draft, ["a", "b"], "c1").status() == 409
     } else {
@@ -1711,7 +1695,7 @@ test "a refusal isn't listed under the basin that later takes the id that it ask
 
     expect outline(post_coarsen(admin(), draft, `{"prefix":"c","max_area":2}`))
       == "4 to 3; merged c1 of x y (ditch); refused c2 of a b (dike)"
-    expect listed(draft, "basin=c1") == history_of(draft)[1..2]
+    expect history_of(draft, "basin=c1") == history_of(draft)[1..2]
   })
 }
 
@@ -1719,7 +1703,7 @@ test "a refusal isn't listed under the basin that later takes the id that it ask
 // maybe another basin. It asks for the id that a coarsening would, so refusals' ids are taken
 // later.
 fn make_random_history(edit rng: random.Rng, edit expected: Plain) -> Text {
-  var draft = copy_of(admin(), upload_model(expected.upload))
+  var draft = copy_of(admin(), upload_model(admin(), expected.upload))
   for _ in 0..10 {
     model = expected.model()
     match rng.below(6) {
@@ -1737,7 +1721,7 @@ fn make_random_history(edit rng: random.Rng, edit expected: Plain) -> Text {
         }
 
         into = expected.unused_id("c")
-        expect json.decode<Report>(post_merge(admin(), draft, group, into).body)
+        expect json.decode<Tried>(post_merge(admin(), draft, group, into).body)
           == expected.merge(group, into)
       }
     }
@@ -1760,8 +1744,8 @@ test "the filter lists the merge that made a basin, and just what its land has b
     ) {
       entries = expected.history_of(basin)
       outcome = if rng.below(2) == 0 { "merged" } else { "refused" }
-      expect listed(draft, "basin={basin}", limit) == entries
-      expect listed(draft, "basin={basin}&outcome={outcome}")
+      expect history_of(draft, "basin={basin}", limit) == entries
+      expect history_of(draft, "basin={basin}&outcome={outcome}")
         == entries.filter(entry => entry.outcome == outcome)
     }
   })
@@ -1792,11 +1776,11 @@ test "a coarsening skips a refusal that the history has, but a merge by hand doe
 
 test "a coarsening skips an earlier one's refusal, though it now asks for another id" {
   with_server(() => {
-    draft = copy_of(admin(), upload_model(two_pairs()))
+    draft = copy_of(admin(), upload_model(admin(), two_pairs()))
     first = entries_in(post_coarsen(admin(), draft, `{"prefix":"c","max_area":1}`))
     second = entries_in(post_coarsen(admin(), draft, `{"prefix":"c","max_area":2}`))
     expect history_of(draft) == [copy first[0], copy second[0]]
-    expect listed(draft, "basin=c1") == second[..1] and listed(draft, "basin=a") == first
+    expect history_of(draft, "basin=c1") == second[..1] and history_of(draft, "basin=a") == first
   })
 }
 
@@ -1818,7 +1802,7 @@ test "coarsening a row of 5,000 dikes again and again drops no other refusal" {
       }
     }
 
-    draft = copy_of(admin(), upload_model(model))
+    draft = copy_of(admin(), upload_model(admin(), model))
     _ = post_merge(admin(), draft, ["x", "y"])
     for _ in 0..3 {
       expect post_coarsen(admin(), draft).int_at("refusals.size") == 5_000
@@ -1848,7 +1832,7 @@ test "a coarsening records a refusal again once it's dropped, though larger ones
 test "a refusal that's skipped drops nothing, and may itself be dropped by the new ones" {
   set_time_limit(120s)
   with_server(() => {
-    draft = copy_of(admin(), upload_model(all_diked(3)))
+    draft = copy_of(admin(), upload_model(admin(), all_diked(3)))
     _ = post_merge(admin(), draft, ["b002", "b001"])
     refuse_often(admin(), draft, ["b000", "b001", "b002"], 9_999)
     expect coarsen_beside_hand(draft, to_one_basin).int_at("refusals.size") == 3
@@ -1867,7 +1851,7 @@ test "a coarsening only adds the refusals that a history lacks, so repeating it 
     limits = plain.random_limits(edit rng, expected.model())
     expect entries_in(coarsen_beside_hand(draft, request_for(limits)))
       == expected.coarsen("c", limits)
-    expect listed(draft, "") == expected.history
+    expect history_of(draft) == expected.history
 
     before = entry_ids(draft)
     expect post_coarsen(admin(), draft, request_for(limits)).int_at("merges.size") == 0
@@ -1959,7 +1943,7 @@ test "a basin or a scenario can't go or be renamed while anything refers to it" 
       rainfall: [Rain { scenario: "storm", basin: "wet", area: 1, depths: [1, 2] }],
     }
 
-    _ = copy_of(admin(), upload_model(model))
+    _ = copy_of(admin(), upload_model(admin(), model))
     for id in ids {
       expect_refused(dangling, [
         "delete from basin where network_id = 2 and (id = {id} or id like 'b%')",
@@ -2090,8 +2074,7 @@ test "an upload can't be changed, even if it has no copy to compare with" {
 
 test "an upload that has no gauges can't be given one" {
   with_server(() => {
-    model = Model { ..polder(), gauges: [] }
-    _ = upload(admin(), json.object().put("name", "Bare").put("model", model).finish())
+    _ = upload_model(admin(), Model { ..polder(), gauges: [] })
     wait(1s)
     expect_refused("upload_gains_nothing", ["insert into gauge values (1, 'extra', 'town')"])
   })
@@ -2132,7 +2115,7 @@ const old_copy: Sql = """
   """
 
 test "a copy from before totals were kept can still be merged, and is checked" {
-  test_db.run(main, database.Migrations.steps[..8], inserts: [old_copy], () => {
+  with_old_database([old_copy], () => {
     expect post_merge(admin(), "/networks/2", ["ab", "c"]).status() == 201
     expect_refused("copy_has_totals_of_upload", ["update basin set area = 8 where id = 'new'"])
   })
@@ -2158,7 +2141,7 @@ const old_refusals: Sql = """
   """
 
 test "a history from before refusals were dropped has lost none, and knows its barriers" {
-  test_db.run(main, database.Migrations.steps[..8], inserts: [old_copy, old_refusals], () => {
+  with_old_database([old_copy, old_refusals], () => {
     expect dropped("/networks/1") == 0 and dropped("/networks/2") == 0
     _ = copy_of(admin(), "/networks/2")
     named = test_db.rows("select new_basin from merge_attempt where names_barrier order by id")

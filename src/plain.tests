@@ -92,8 +92,8 @@ pub fn random_limits(edit rng: random.Rng, model: Model) -> Limits {
 pub data Plain {
   upload: Model,
   homes: Map<Code, Code>,
-  merges: List<(Code, Report)> = [],  // Each that was made, with one of the originals in it.
-  history: List<Report> = [],
+  merges: List<(Code, Tried)> = [],  // Each that was made, with one of the originals in it.
+  history: List<Tried> = [],
   dropped_refusals: Int = 0,
 }
 
@@ -137,7 +137,7 @@ fn Plain.obstacles(self, group: [Code]) -> Obstacles {
 }
 
 // What a reply or the history says about a merge that was tried.
-pub data Report is Json {
+pub data Tried is Json {
   outcome: Text,
   new_basin: Code,
   basins: List<Code>,
@@ -145,10 +145,10 @@ pub data Report is Json {
   obstacles: Obstacles? = none,
 }
 
-pub fn Plain.merge(edit self, group: [Code], into: Code) -> Report {
+pub fn Plain.merge(edit self, group: [Code], into: Code) -> Tried {
   (obstacles, removed_links) = (@obstacles(group), @links_inside(group))
   if obstacles != Obstacles {} {
-    refusal = Report { outcome: "refused", new_basin: into, basins: group, obstacles }
+    refusal = Tried { outcome: "refused", new_basin: into, basins: group, obstacles }
     @make_room_for_refusal()
     @history.push(refusal)
     return refusal
@@ -158,10 +158,10 @@ pub fn Plain.merge(edit self, group: [Code], into: Code) -> Report {
     if group.has(@homes[basin.id]) { @homes[basin.id] = into }
   }
 
-  report = Report { outcome: "merged", new_basin: into, basins: group, removed_links }
-  @merges.push((copy @originals(into)[0].id, report))
-  @history.push(report)
-  report
+  entry = Tried { outcome: "merged", new_basin: into, basins: group, removed_links }
+  @merges.push((copy @originals(into)[0].id, entry))
+  @history.push(entry)
+  entry
 }
 
 // These models are too small for their refusals to reach the limit in bytes.
@@ -174,7 +174,7 @@ fn Plain.make_room_for_refusal(edit self) {
   @dropped_refusals += 1
 }
 
-pub fn Plain.merges_into(self, home: Code) -> List<Report> {
+pub fn Plain.merges_into(self, home: Code) -> List<Tried> {
   @merges.filter(made => @homes[made.0] == home).map(made => copy made.1)
 }
 
@@ -186,7 +186,7 @@ fn Plain.land(self, id: Code) -> List<Code> {
 }
 
 // The merge that made the basin, and the entries that all of its land has been part of since.
-pub fn Plain.history_of(self, basin: Code) -> List<Report> {
+pub fn Plain.history_of(self, basin: Code) -> List<Tried> {
   land = @land(basin)
   if land.is_empty() { return [] }
   made_at = @history.find_where(entry => entry.outcome == "merged" and entry.new_basin == basin)
@@ -286,11 +286,11 @@ pub fn Plain.unused_id(self, prefix: Str) -> Code {
 }
 
 // Returns the merges and refusals of its reply, in order.
-pub fn Plain.coarsen(edit self, prefix: Str, limits: Limits) -> List<Report> {
+pub fn Plain.coarsen(edit self, prefix: Str, limits: Limits) -> List<Tried> {
   held = @history.filter(entry => entry.outcome == "refused").map(entry => copy entry.basins)
-  var reports = List<Report>()
+  var entries = List<Tried>()
   for group in @groups(limits) {
-    if group.size > 1 { reports.push(@merge(group, @unused_id(prefix))) }
+    if group.size > 1 { entries.push(@merge(group, @unused_id(prefix))) }
   }
 
   ids = @model().basins.map(basin => copy basin.id).filter(id => not limits.keep_basins.has(id))
@@ -300,17 +300,12 @@ pub fn Plain.coarsen(edit self, prefix: Str, limits: Limits) -> List<Report> {
       if between(barriers, [copy a], [copy b]).is_empty() or not @share_a_level(a, b) { continue }
       (basins, new_basin) = ([copy a, copy b], @unused_id(prefix))
       if held.has([copy a, copy b]) or held.has([copy b, copy a]) {
-        reports.push(Report {
-          outcome: "refused",
-          new_basin,
-          basins,
-          obstacles: @obstacles(basins),
-        })
+        entries.push(Tried { outcome: "refused", new_basin, basins, obstacles: @obstacles(basins) })
       } else {
-        reports.push(@merge(basins, new_basin))
+        entries.push(@merge(basins, new_basin))
       }
     }
   }
 
-  reports
+  entries
 }
