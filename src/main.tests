@@ -1,77 +1,25 @@
 // These tests run the real server beside an empty database, on a simulated network and clock.
 import json
-import keys { FakeKeys }
 import random
 import sql
 import tasks
 import server/access_test { Customer }
 import server/db { Schema }
-import server/scenarios { Reply, TestClient, anonymous, as_user, kill, set_peer, start, wait }
+import server/scenarios { Reply, TestClient, anonymous, kill, set_peer, start, wait }
 import server/test_db
-import ./coarsen { Report, entries_of }
 import ./grouping { Limits }
 import ./model { Area, Basin, Code, Gauge, Link, Model, Rain }
-import ./plain { LinkPlan, LinkPlans, Plain, Tried, Spot }
-import ./samples { polder, polder_upload }
-
-with scenarios
-
-const admin_token: Str = "the admin's token for tests"
-
-// The test database accepts any client, so its password is empty.
-with Keys, KeyChecks =
-  FakeKeys.with_keys([("DATABASE_URL", "".bytes), ("ADMIN_TOKEN", admin_token.bytes)])
-
-fn with_server(scene: fn()) { test_db.run(main, database.Migrations.steps, scene) }
-
-// These three reach the scene's database, as another program would.
-fn query<T: sql.Row + Owned>(statement: sql.Statement<T>) -> List<T> {
-  with db.Pool = db.new_pool(), db.Db = test_db.of_scene() { db.all<T>(statement) }
+import ./plain { LinkPlan, LinkPlans, Plain, Spot, Tried }
+import ./samples { all_diked, polder, polder_upload }
+import ./scenes/helpers {
+  add_account, admin, coarsen_beside_hand, commit, copy_of, download_again, dropped, entries_in,
+  entry_ids, expect_refused, has_refusal_of, history_of, hold_lock, ids_from, model_of,
+  names_in_history, outline, outline_of_polder, post_coarsen, post_copy, post_merge, post_preview,
+  query, refuse_often, repeat_refusal, report_in, request_for, server_keys, to_one_basin,
+  try_commit, upload, upload_model, with_old_database, with_server, with_token,
 }
 
-// Runs the statements in one transaction.
-fn commit(statements: [sql.Statement], is_serializable: Bool = true) {
-  with db.Pool = db.new_pool(), db.Db = test_db.of_scene() {
-    if is_serializable {
-      db.serializable(tx => for statement in statements { tx.execute(statement) })
-    } else {
-      db.read_committed(tx => for statement in statements { tx.execute(statement) })
-    }
-  }
-}
-
-// Takes a lock and keeps it. It asks again each second, so that it's never idle.
-fn hold_lock(lock: sql.Statement<Text>, seconds: Int) {
-  with db.Pool = db.new_pool(), db.Db = test_db.of_scene() {
-    db.transaction_no_retry(
-      tx => for _ in 0..seconds {
-        _ = tx.one<Text>(lock)
-        wait(1s)
-      }
-    )
-  }
-}
-
-// The first eight steps end with `create_merge_attempt`. They leave every table of a network's
-// contents and its history, but no totals, rules or triggers, and no `names_barrier`.
-const steps_before_totals = 8
-
-// Puts these rows in a database from that time, so that the server runs the other steps on them.
-fn with_old_database(inserts: [Sql], scene: fn()) {
-  test_db.run(main, database.Migrations.steps[..steps_before_totals], inserts: inserts, scene)
-}
-
-fn with_token(name: Str, token: Str) -> TestClient {
-  as_user(name).with_header("authorization", "Bearer {token}")
-}
-
-fn admin() -> TestClient { with_token("admin", admin_token) }
-
-fn add_account(name: Str, role: Role = :modeler) -> TestClient {
-  body = json.object().text("name", name).text("role", role.name).finish()
-  id = admin().post("/accounts", body).int_at("id")
-  with_token(name, admin().post("/accounts/{id}/token", "").text_at("token"))
-}
+with scenarios, Keys, KeyChecks = server_keys()
 
 test "only an admin hands out tokens, and a new token ends the last one" {
   with_server(() => {
@@ -115,15 +63,6 @@ test "a second token that the first admin was once given no longer works" {
   })
 }
 
-// Returns the network's path.
-fn upload(modeler: TestClient, body: Str = polder_upload) -> Text {
-  "/networks/{modeler.post("/networks", body).int_at("id")}"
-}
-
-fn model_of(reader: TestClient, network: Str) -> Model {
-  json.decode<Model>(reader.get("{network}/model").body)
-}
-
 test "a reviewer reads back exactly what a modeler uploaded, but can't upload" {
   with_server(() => {
     (ann, rex) = (add_account("ann"), add_account("rex", :reviewer))
@@ -161,14 +100,6 @@ test "a modeler can't keep more networks than the quota, even by uploading two a
     expect admin().post("/networks", polder_upload).text_at("code") == "too_many_networks"
     expect add_account("bo").post("/networks", polder_upload).status() == 201
   })
-}
-
-fn post_copy(modeler: TestClient, network: Str) -> Reply {
-  modeler.post("{network}/copies", `{"name":"Coarse"}`)
-}
-
-fn copy_of(modeler: TestClient, network: Str) -> Text {
-  "/networks/{post_copy(modeler, network).int_at("id")}"
 }
 
 test "a summary has the counts and the totals" {
@@ -209,11 +140,6 @@ test "only its owner deletes a network, and an original outlives its copies" {
     expect ann.delete(original).status() == 204
     expect test_db.rows("select id from basin").is_empty()
   })
-}
-
-fn post_merge(modeler: TestClient, network: Str, basins: [Text], new_basin: Str = "new") -> Reply {
-  body = json.object().put("basins", basins).put("new_basin", new_basin).finish()
-  modeler.post("{network}/merges", body)
 }
 
 test "a merge changes the copy and not its totals, and leaves other networks alone" {
@@ -268,13 +194,9 @@ test "a download has no exponent, and no minus sign on zero" {
   })
 }
 
-// Uploads a download as it is, and returns the new network's.
-fn download_again(download: Str) -> Text {
-  admin().get("{upload(admin(), `{"name":"Again","model":` + download + "}")}/model").body
-}
-
 // A number of its field's smallest units, which often ends in zeros.
 type Digits = Int where 1 <= it <= 999
+
 type Zeros = Int where 0 <= it <= 4
 data Figure { digits: Digits, zeros: Zeros }
 
@@ -381,31 +303,6 @@ test "a reviewer sees which protected barrier prevented a merge, even after a re
   })
 }
 
-// Tries a merge, and then adds what sending it again would, which is much quicker.
-fn refuse_often(modeler: TestClient, network: Str, basins: [Text], times: Int) {
-  repeat_refusal(times - 1, post_merge(modeler, network, basins).int_at("id"))
-}
-
-type EntryValue {}
-
-// Reads one value from each of a history's entries, oldest first. Through the route, a full history
-// would take a hundred pages.
-fn saved_values<T: sql.Row + Owned>(network: Str, value: sql.Fragment<EntryValue>) -> List<T> {
-  query<T>("""
-    select {value} from merge_attempt where '/networks/' || network_id = {network} order by id
-    """)
-}
-
-fn entry_ids(network: Str) -> List<Int> { saved_values<Int>(network, "id") }
-
-fn names_in_history(network: Str) -> List<Text> { saved_values<Text>(network, "new_basin") }
-
-fn ids_from(first: Int, last: Int) -> List<Int> {
-  List.filled_by(last - first + 1, at => first + at)
-}
-
-fn dropped(network: Str) -> Int { admin().get(network).int_at("dropped_refusals") }
-
 test "a full history still shows the barrier that was in the way, and merges are still made" {
   with_server(() => {
     ann = add_account("ann")
@@ -509,17 +406,6 @@ fn add_refusal(name: Str, basin_count: Int) {
         (network_id, outcome, new_basin, basins, removed_links, obstacles, modeler_id)
       select 2, 'refused', {name}, array_agg(md5(n::text)), '[]', '\{}', 1
       from generate_series(1, {basin_count}::int) as n
-      """,
-  ])
-}
-
-fn repeat_refusal(times: Int, entry_id: Int = 1) {
-  commit([
-    """
-      insert into merge_attempt
-        (network_id, outcome, new_basin, basins, removed_links, obstacles, modeler_id)
-      select network_id, outcome, new_basin, basins, removed_links, obstacles, modeler_id
-      from merge_attempt, generate_series(1, {times}::int) where id = {entry_id}
       """,
   ])
 }
@@ -907,6 +793,7 @@ test "no route lets a stranger in, or lets a reviewer write" {
 
 // A merge chooses the basins that some originals are now in. `join` picks two that were neighbors.
 type Action = join(Spot) | merge_three(Spot, Spot, Spot) | switch_to_copy
+
 type Actions = List<Action> where it.size <= 10
 
 test "the server agrees with a plain model" (links: LinkPlans, odd_one: Spot?, actions: Actions) {
@@ -1065,10 +952,6 @@ test "a full history agrees with a plain model on each kind of refusal" {
   compare_full_history(turns, each(false, true), 0, turns)
 }
 
-// ## Coarsening
-
-const to_one_basin: Str = `{"prefix":"c","target_basins":1}`
-
 const polder_coarsened: Str = """
   \{"basins_before":5,"basins_after":3,"merges":[
   \{"new_basin":"c1","basins":["east","town"],
@@ -1079,10 +962,6 @@ const polder_coarsened: Str = """
   "protected_barriers":[\{"id":"dike","kind":"barrier","from":"c2","to":"c1","protected":true}],
   "target_levels":[],"unreachable":[]}}]}
   """
-
-fn post_preview(reader: TestClient, network: Str, body: Str) -> Reply {
-  reader.post("{network}/coarsen/preview", body)
-}
 
 test "anyone with an account previews a coarsening of any network, and nothing changes" {
   with_server(() => {
@@ -1128,26 +1007,6 @@ test "a coarsening needs a short prefix, a limit, and different basins of the ne
     reply = admin().post(route, `{"prefix":"` + longest + `","target_basins":1}`)
     expect reply.text_at("merges.0.new_basin") == "{longest}1"
   })
-}
-
-fn post_coarsen(modeler: TestClient, network: Str, body: Str = to_one_basin) -> Reply {
-  modeler.post("{network}/coarsen", body)
-}
-
-fn report_in(reply: Reply) -> Report { json.decode_strict<Report>(reply.body) }
-
-fn entries_in(reply: Reply) -> List<Tried> { entries_of(report_in(reply)) }
-
-// Gives the counts, then each merge with the links that it removed, and each refusal with its
-// barriers. It ends with any list of slivers.
-fn outline(reply: Reply) -> Text {
-  entries = entries_in(reply).map(entry => {
-    links = entry.obstacles?.protected_barriers else entry.removed_links
-    "; {entry.outcome} {entry.new_basin} of {entry.basins.join(" ")} ({links.map(link => copy link.id).join(" ")})"
-  })
-
-  slivers = report_in(reply).slivers.map(ids => "; slivers ({ids.join(" ")})") else ""
-  "{reply.int_at("basins_before")} to {reply.int_at("basins_after")}" + entries.join("") + slivers
 }
 
 test "a coarsening makes the merges of its preview, and records what the dike prevented" {
@@ -1219,10 +1078,6 @@ test "a kept basin is neither merged nor refused, and a trace goes through earli
   })
 }
 
-fn upload_model(modeler: TestClient, model: Model) -> Text {
-  upload(modeler, json.object().put("name", "Small").put("model", model).finish())
-}
-
 test "a pump is kept unless the request says otherwise, and ties go to the first id" {
   with_server(() => {
     var ring = Model { levels: [0], basins: [] }
@@ -1288,51 +1143,6 @@ test "a coarsening drops a refusal from a full history, but its preview and its 
   })
 }
 
-fn request_for(limits: Limits) -> Text {
-  json.object()
-    .text("prefix", "c")
-    .put("max_area", limits.max_area)
-    .put("min_area", limits.min_area)
-    .put("target_basins", limits.target_basins)
-    .put("keep_basins", limits.keep_basins.keys())
-    .put("keep_pumps", limits.keep_pumps)
-    .finish()
-}
-
-// All that's saved of a history's entries, apart from their ids and times.
-fn saved_history(network: Str) -> List<Text> {
-  saved_values<Text>(
-    network,
-    "md5((outcome, new_basin, basins, removed_links, obstacles, names_barrier, modeler_id)::text)",
-  )
-}
-
-fn has_refusal_of(network: Str, basins: [Code]) -> Bool {
-  saved_values<Bool>(
-    network,
-    "outcome = 'refused' and basins @> {basins}::text[] and basins <@ {basins}::text[]",
-  ).has(true)
-}
-
-// Coarsens the copy, and sends the same merges and refusals by hand to a copy of it, apart from the
-// refusals that the history already had.
-fn coarsen_beside_hand(draft: Str, body: Str) -> Reply {
-  (by_hand, previewed) = (copy_of(admin(), draft), post_preview(admin(), draft, body))
-  reply = post_coarsen(admin(), draft, body)
-  expect reply.status() == 200 and reply.body == previewed.body
-  for entry in entries_in(reply).filter(one => not has_refusal_of(by_hand, one.basins)) {
-    expect json.decode<Tried>(post_merge(admin(), by_hand, entry.basins, entry.new_basin).body)
-      == entry
-  }
-
-  for path in ["/model", "/trace"] {
-    expect admin().get(draft + path).body == admin().get(by_hand + path).body
-  }
-
-  expect saved_history(draft) == saved_history(by_hand) and dropped(draft) == dropped(by_hand)
-  reply
-}
-
 test "coarsenings agree with a plain model, with their previews, and with merging by hand" (
   seed: u32,
 ) {
@@ -1352,27 +1162,6 @@ test "coarsenings agree with a plain model, with their previews, and with mergin
       expect reply.int_at("basins_after") == expected.model().basins.size
     }
   })
-}
-
-// The basins b000 and up, with a dike between each two.
-fn all_diked(count: Size) -> Model {
-  var model = Model { levels: [0], basins: [] }
-  for at in 0..count {
-    id: Code = "b{at.zero_pad(3)}"
-    for other in model.basins {
-      model.links.push(Link {
-        id: "{id}-{other.id}",
-        kind: :barrier,
-        from: id,
-        to: other.id,
-        protected: true,
-      })
-    }
-
-    model.basins.push(Basin { id, area: 1, target_level: 0, storage: [1] })
-  }
-
-  model
 }
 
 test "a coarsening's refusals drop the same ones from a nearly full history as they would by hand" {
@@ -1452,8 +1241,6 @@ test "when coarsenings race with each other, a merge and a copy, they take turns
   })
 }
 
-const outline_of_polder: Str = "5 to 3; merged c1 of east town (culvert); merged c2 of north south (ditch); refused c3 of c1 c2 (dike)"
-
 test "whatever fails, a coarsening is saved whole or not at all, and its retry gets the first reply" {
   set_time_limit(5m)
   with_server(() => {
@@ -1472,8 +1259,6 @@ test "whatever fails, a coarsening is saved whole or not at all, and its retry g
     expect admin().get(draft).int_at("counts.basins") == 3
   })
 }
-
-// ## Slivers
 
 // Uploads basins of one target level, with the channels k1 and up, and a gauge on s.
 fn upload_areas(areas: [(Code, Area)], channels: [(Code, Code)]) -> Text {
@@ -1616,18 +1401,6 @@ test "min_area has to be an area, with a max_area that's at least as large" {
   })
 }
 
-// ## Following a basin through the history
-
-// Reads every page of the history, under any filter.
-fn history_of(network: Str, filter: Str = "", limit: Int = 100) -> List<Tried> {
-  var entries = List<Tried>(), after = ""
-  loop {
-    page = admin().get("{network}/merges?{filter}&limit={limit}&after={after}")
-    entries.append(json.decode<List<Tried>>(page.json_at("items")))
-    after = json.parse(page.body).at("next").opt_text() else return entries
-  }
-}
-
 test "a refusal is found by each original that it held back, after a coarsening has merged them" {
   with_server(() => {
     draft = copy_of(admin(), upload(admin()))
@@ -1751,8 +1524,6 @@ test "the filter lists the merge that made a basin, and just what its land has b
   })
 }
 
-// ## Coarsening again
-
 const to_five_basins: Str = `{"prefix":"c","target_basins":5}`
 
 test "a coarsening skips a refusal that the history has, but a merge by hand doesn't" {
@@ -1859,8 +1630,6 @@ test "a coarsening only adds the refusals that a history lacks, so repeating it 
   })
 }
 
-// ## What the database refuses, whichever route sends it
-
 // Network 1 is an upload, and network 2 is a copy whose north and south have become west.
 fn with_merged_copy(scene: fn()) {
   with_server(() => {
@@ -1869,16 +1638,6 @@ fn with_merged_copy(scene: fn()) {
     wait(1s)
     scene()
   })
-}
-
-// Returns "committed", or the database's error.
-fn try_commit(statements: [sql.Statement], is_serializable: Bool = true) -> Text {
-  commit(statements, is_serializable) catch e { return "{e}" }
-  "committed"
-}
-
-fn expect_refused(reason: Str, statements: [sql.Statement]) {
-  for statement in statements { expect try_commit([statement]).contains(reason) }
 }
 
 test "a copy can't be saved with more or less land or storage than its upload" {
