@@ -1,12 +1,12 @@
-// These tests run the real server beside an empty database, on a simulated network and clock.
+// What the database refuses, whichever route or program sends it, and what it makes of old rows.
 import keys
 import sql
 import tasks
 import server/scenarios { wait }
 import server/test_db
-import ./model { Basin, Code, Gauge, Link, Model, Rain }
-import ./samples { polder }
-import ./scenes/helpers {
+import ../model { Basin, Code, Gauge, Link, Model, Rain }
+import ../samples { polder }
+import ./helpers {
   add_account, admin, copy_of, dropped, expect_refused, hold_lock, model_of, post_merge,
   server_keys, try_commit, upload, upload_model, with_old_database, with_server,
 }
@@ -22,6 +22,10 @@ fn with_merged_copy(scene: fn()) {
     scene()
   })
 }
+
+const dangling: Str = "a link to another record doesn't allow this change"
+
+// ## A copy keeps its upload's contents
 
 test "a copy can't be saved with more or less land or storage than its upload" {
   with_merged_copy(() => {
@@ -41,8 +45,6 @@ test "a copy can't be saved with more or less land or storage than its upload" {
     ]) == "committed"
   })
 }
-
-const dangling: Str = "a link to another record doesn't allow this change"
 
 test "a copy can't be saved with a link, a gauge or rain lost or altered" {
   with_merged_copy(() => {
@@ -66,6 +68,81 @@ test "a copy can't be saved with a link, a gauge or rain lost or altered" {
     ])
   })
 }
+
+test "the history can account for a removed barrier, unless it was protected" {
+  with_merged_copy(() => {
+    (id, outcome) = each(("weir", "committed"), ("dike", "copy_has_totals_of_upload"))
+    expect try_commit([
+      """
+        update merge_attempt set removed_links =
+          removed_links || (select to_jsonb(link) from link where network_id = 2 and id = {id})
+        """,
+      "delete from link where network_id = 2 and id = {id}",
+    ]).contains(outcome)
+  })
+}
+
+test "a copy can't be saved with a history that loses an original, or has one twice" {
+  with_merged_copy(() => {
+    expect_refused("copy_has_totals_of_upload", [
+      "update merge_attempt set basins = array['north']",
+      "update merge_attempt set basins = array['north', 'east']",
+      "update merge_attempt set basins = array['north', 'south', 'east']",
+      "update merge_attempt set new_basin = 'other'",
+      "delete from merge_attempt",
+    ])
+  })
+}
+
+test "a merge can't be saved with an id that its copy once had" {
+  with_merged_copy(() => {
+    (id, outcome) =
+      each(("fresh", "committed"), ("north", "new_basin_is_no_original"), ("west", "already"))
+    expect post_merge(admin(), "/networks/2", ["west", "east"]).status() == 201
+
+    // This renames the river, by a merge of one basin.
+    expect try_commit([
+      "insert into basin select 2, {id}, area, target_level, storage from basin where network_id = 2 and id = 'river'",
+      "update link set from_basin = {id} where network_id = 2 and from_basin = 'river'",
+      "update link set to_basin = {id} where network_id = 2 and to_basin = 'river'",
+      "delete from basin where network_id = 2 and id = 'river'",
+      """
+        insert into merge_attempt (network_id, outcome, new_basin, basins, removed_links, modeler_id)
+        values (2, 'merged', {id}, array['river'], '[]', 1)
+        """,
+    ]).contains(outcome)
+  })
+}
+
+test "a copy descends from an upload, and lists the same levels" {
+  with_merged_copy(() => {
+    (original_id, top, outcome) = each(
+      (1, -1, "committed"),
+      (1, 0, "copy_has_levels_of_upload"),
+      (2, -1, "copy_has_levels_of_upload"),
+    )
+
+    // It's given the right totals, so that no other rule refuses it.
+    expect try_commit([
+      """
+        insert into network (name, owner_id, original_id, levels)
+        values ('x', 1, {original_id}, array[-2, -1.5, {top}::bigint])
+        """,
+      "insert into total select 3, name, amount from total where network_id = 1",
+    ]).contains(outcome)
+  })
+}
+
+test "a later migration can still start a total, which is then kept" {
+  with_server(() => {
+    expect try_commit(["select keep_total('pumps', 'link', '(kind = ''pump'')::int')"])
+      == "committed"
+    _ = upload(admin())
+    expect test_db.rows("select amount from total where name = 'pumps'")[0][0] == "2"
+  })
+}
+
+// ## Nothing refers to a row that's gone
 
 test "a basin or a scenario can't go or be renamed while anything refers to it" {
   with_server(() => {
@@ -144,50 +221,7 @@ test "when one program moves a gauge to a basin that another is removing, only t
   })
 }
 
-test "the history can account for a removed barrier, unless it was protected" {
-  with_merged_copy(() => {
-    (id, outcome) = each(("weir", "committed"), ("dike", "copy_has_totals_of_upload"))
-    expect try_commit([
-      """
-        update merge_attempt set removed_links =
-          removed_links || (select to_jsonb(link) from link where network_id = 2 and id = {id})
-        """,
-      "delete from link where network_id = 2 and id = {id}",
-    ]).contains(outcome)
-  })
-}
-
-test "a copy can't be saved with a history that loses an original, or has one twice" {
-  with_merged_copy(() => {
-    expect_refused("copy_has_totals_of_upload", [
-      "update merge_attempt set basins = array['north']",
-      "update merge_attempt set basins = array['north', 'east']",
-      "update merge_attempt set basins = array['north', 'south', 'east']",
-      "update merge_attempt set new_basin = 'other'",
-      "delete from merge_attempt",
-    ])
-  })
-}
-
-test "a merge can't be saved with an id that its copy once had" {
-  with_merged_copy(() => {
-    (id, outcome) =
-      each(("fresh", "committed"), ("north", "new_basin_is_no_original"), ("west", "already"))
-    expect post_merge(admin(), "/networks/2", ["west", "east"]).status() == 201
-
-    // This renames the river, by a merge of one basin.
-    expect try_commit([
-      "insert into basin select 2, {id}, area, target_level, storage from basin where network_id = 2 and id = 'river'",
-      "update link set from_basin = {id} where network_id = 2 and from_basin = 'river'",
-      "update link set to_basin = {id} where network_id = 2 and to_basin = 'river'",
-      "delete from basin where network_id = 2 and id = 'river'",
-      """
-        insert into merge_attempt (network_id, outcome, new_basin, basins, removed_links, modeler_id)
-        values (2, 'merged', {id}, array['river'], '[]', 1)
-        """,
-    ]).contains(outcome)
-  })
-}
+// ## An upload never changes
 
 test "an upload can't be changed, even if it has no copy to compare with" {
   with_server(() => {
@@ -222,24 +256,7 @@ test "an upload that has no gauges can't be given one" {
   })
 }
 
-test "a copy descends from an upload, and lists the same levels" {
-  with_merged_copy(() => {
-    (original_id, top, outcome) = each(
-      (1, -1, "committed"),
-      (1, 0, "copy_has_levels_of_upload"),
-      (2, -1, "copy_has_levels_of_upload"),
-    )
-
-    // It's given the right totals, so that no other rule refuses it.
-    expect try_commit([
-      """
-        insert into network (name, owner_id, original_id, levels)
-        values ('x', 1, {original_id}, array[-2, -1.5, {top}::bigint])
-        """,
-      "insert into total select 3, name, amount from total where network_id = 1",
-    ]).contains(outcome)
-  })
-}
+// ## Rows from before the later migrations
 
 const old_copy: Sql = """
   with added as (
@@ -260,15 +277,6 @@ test "a copy from before totals were kept can still be merged, and is checked" {
   with_old_database([old_copy], () => {
     expect post_merge(admin(), "/networks/2", ["ab", "c"]).status() == 201
     expect_refused("copy_has_totals_of_upload", ["update basin set area = 8 where id = 'new'"])
-  })
-}
-
-test "a later migration can still start a total, which is then kept" {
-  with_server(() => {
-    expect try_commit(["select keep_total('pumps', 'link', '(kind = ''pump'')::int')"])
-      == "committed"
-    _ = upload(admin())
-    expect test_db.rows("select amount from total where name = 'pumps'")[0][0] == "2"
   })
 }
 
