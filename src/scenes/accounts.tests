@@ -5,11 +5,22 @@ import server/access_test { Customer }
 import server/scenarios { TestClient, anonymous }
 import ../access { Role }
 import ./helpers {
-  add_account, admin, copy_of, expect_refused, post_coarsen, post_merge, post_preview, server_keys,
-  to_one_basin, upload, with_old_database, with_server, with_token,
+  add_account, admin, copy_of, expect_refused, post_account, post_coarsen, post_merge, post_preview,
+  server_keys, to_one_basin, upload, with_old_database, with_server, with_token,
 }
 
 with scenarios, Keys, keys.KeyChecks = server_keys()
+
+test "an account needs a name of up to 100 characters and a known role, and a token needs an account" {
+  with_server(() => {
+    expect post_account("a".repeat(100), "reviewer").status() == 201
+    too_long = post_account("a".repeat(101), "reviewer")
+    expect too_long.status() == 400 and too_long.text_at("field") == "name"
+    unknown = post_account("ann", "boss")
+    expect unknown.status() == 400 and unknown.text_at("field") == "role"
+    expect admin().post("/accounts/99/token", "").status() == 404
+  })
+}
 
 test "only an admin hands out tokens, and a new token ends the last one" {
   with_server(() => {

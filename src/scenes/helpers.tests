@@ -20,8 +20,8 @@ import ../samples { polder_upload }
 const admin_token: Str = "the admin's token for tests"
 
 // The test database accepts any client, so its password is empty.
-pub fn server_keys() -> FakeKeys {
-  FakeKeys.with_keys([("DATABASE_URL", "".bytes), ("ADMIN_TOKEN", admin_token.bytes)])
+pub fn server_keys(token: Str = admin_token) -> FakeKeys {
+  FakeKeys.with_keys([("DATABASE_URL", "".bytes), ("ADMIN_TOKEN", token.bytes)])
 }
 
 pub fn with_server(scene: fn()) { test_db.run(main.main, database.Migrations.steps, scene) }
@@ -43,9 +43,12 @@ pub fn with_token(name: Str, token: Str) -> TestClient {
 
 pub fn admin() -> TestClient { with_token("admin", admin_token) }
 
+pub fn post_account(name: Str, role: Str) -> Reply {
+  admin().post("/accounts", json.object().text("name", name).text("role", role).finish())
+}
+
 pub fn add_account(name: Str, role: Role = :modeler) -> TestClient {
-  body = json.object().text("name", name).text("role", role.name).finish()
-  id = admin().post("/accounts", body).int_at("id")
+  id = post_account(name, role.name).int_at("id")
   with_token(name, admin().post("/accounts/{id}/token", "").text_at("token"))
 }
 

@@ -1,15 +1,17 @@
 // Uploading, downloading, copying and deleting whole networks.
+import json
 import keys
 import sql
 import tasks
 import server/db { Schema }
-import server/scenarios
+import server/scenarios { Reply }
 import server/test_db
+import ../access { Network }
 import ../database
 import ../main
 import ../samples { polder, polder_upload }
 import ./helpers {
-  add_account, admin, copy_of, download_again, model_of, post_merge, server_keys, upload,
+  add_account, admin, copy_of, download_again, model_of, post_copy, post_merge, server_keys, upload,
   with_server,
 }
 
@@ -40,6 +42,29 @@ test "a flawed upload is refused with the field at fault, and nothing is saved" 
   })
 }
 
+test "a network's name has 1 to 200 characters, however many bytes those take" {
+  with_server(() => {
+    longest = "â".repeat(200)
+    network = upload(admin(), polder_upload.replace("Polder", longest))
+    expect admin().get(network).text_at("name") == longest
+    for name in ["", "a".repeat(201)] {
+      reply = admin().post("/networks", polder_upload.replace("Polder", name))
+      expect reply.status() == 400 and reply.text_at("field") == "name"
+    }
+  })
+}
+
+test "an upload may have exactly 16 MiB, and no more" {
+  set_time_limit(120s)
+  with_server(() => {
+    largest = polder_upload + " ".repeat((16 << 20) - polder_upload.size)
+    expect admin().post("/networks", largest).status() == 201
+    expect admin().post("/networks", largest + " ").status() == 413
+  })
+}
+
+// ## Summaries and lists
+
 test "a summary has the counts and the totals" {
   with_server(() => {
     ann = add_account("ann")
@@ -50,6 +75,39 @@ test "a summary has the counts and the totals" {
     expect summary.json_at("total_storage.1") == `{"level":-1.500,"volume":6800.500}`
     expect summary.int_at("total_storage.size") == 3
     expect ann.get("/networks/99").status() == 404
+  })
+}
+
+fn networks_in(page: Reply) -> List<(Text, Int?)> {
+  listed = json.decode<List<Network>>(page.json_at("items"))
+  listed.map(network => ("/networks/{network.id.value}", network.original_id))
+}
+
+test "networks are listed in pages, and only a copy has an original" {
+  with_server(() => {
+    a = upload(admin())
+    b = copy_of(admin(), a)
+    c = upload(admin())
+    first = admin().get("/networks?limit=2")
+    expect networks_in(first) == [(copy a, none), (b, some(admin().get(a).int_at("id")))]
+
+    second = admin().get("/networks?limit=2&after={first.text_at("next")}")
+    expect networks_in(second) == [(c, none)]
+    expect json.parse(second.body).at("next").opt_text() is none
+  })
+}
+
+test "a list refuses a limit or a filter that's out of range, and names it" {
+  with_server(() => {
+    network = upload(admin())
+    for (path, field) in [
+      ("/networks?limit=0", "limit"),
+      ("/networks?limit=101", "limit"),
+      ("{network}/merges?outcome=x", "outcome"),
+    ] {
+      reply = admin().get(path)
+      expect reply.status() == 400 and reply.text_at("field") == field
+    }
   })
 }
 
@@ -169,5 +227,15 @@ test "a modeler can't keep more networks than the quota, even by uploading two a
     expect statuses.sorted() == [201, 409]
     expect admin().post("/networks", polder_upload).text_at("code") == "too_many_networks"
     expect add_account("bo").post("/networks", polder_upload).status() == 201
+  })
+}
+
+test "a copy counts toward the quota, and deleting another network makes room for it" {
+  test_db.run(main.main, database.Migrations.steps, inserts: [admins_networks], () => {
+    original = upload(admin())
+    refused = post_copy(admin(), original)
+    expect refused.status() == 409 and refused.text_at("code") == "too_many_networks"
+    expect admin().delete("/networks/1").status() == 204
+    expect post_copy(admin(), original).status() == 201
   })
 }

@@ -1,13 +1,44 @@
 // Writes that are sent again under their Idempotency-Key.
 import keys
-import server/scenarios
+import server/scenarios { move_clock }
 import server/test_db
+import ../samples { polder_upload }
 import ./helpers {
   add_account, admin, copy_of, entries_in, history_of, outline, outline_of_polder, post_coarsen,
   post_merge, server_keys, upload, with_server,
 }
 
 with scenarios, Keys, keys.KeyChecks = server_keys()
+
+test "an upload's key makes one network, takes no other upload, and doesn't bring a deleted one back" {
+  with_server(() => {
+    ann = add_account("ann")
+    retrying = ann.with_header("idempotency-key", "k")
+    first = retrying.post("/networks", polder_upload)
+    again = retrying.post("/networks", polder_upload)
+    expect first.status() == 201 and again.status() == 201 and again.body == first.body
+    expect ann.get("/networks").int_at("items.size") == 1
+
+    other = retrying.post("/networks", polder_upload.replace("Polder", "Other"))
+    expect other.status() == 409 and other.text_at("code") == "key_reused"
+
+    expect ann.delete("/networks/{first.int_at("id")}").status() == 204
+    late = retrying.post("/networks", polder_upload)
+    expect late.status() == 409 and late.text_at("code") == "already_done"
+    expect ann.get("/networks").int_at("items.size") == 0
+  })
+}
+
+test "a key is kept for a day, and a retry after that is a new request" {
+  with_server(() => {
+    retrying = admin().with_header("idempotency-key", "k")
+    first = upload(retrying)
+    move_clock(23h)
+    expect upload(retrying) == first
+    move_clock(2h)
+    expect upload(retrying) != first
+  })
+}
 
 test "whatever fails, a retry gets the first answer and is recorded once" {
   set_time_limit(5m)
