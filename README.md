@@ -228,7 +228,7 @@ Storage, originals, links, gauges, scenarios and rain are compared by running ch
 hashes, so that a merge doesn't have to read the whole network. Those catch a mistake, but not a
 forgery, a `truncate` or a write to the checksums' own table. They don't check which basin a link, a
 gauge or rain is on, a pump's direction, or whether a merge was allowed. Triggers check exactly that each
-one's basin and scenario exist, though they don't see a `truncate` either.
+one's basin and scenario exist, and refuse a `truncate` of the basins or the scenarios.
 
 ### Only tested
 

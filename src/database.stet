@@ -466,5 +466,24 @@ pub Migrations is db.Schema {
         end $$
         """,
     ),
+
+    // The foreign keys also refused a truncate of these two, which `keep_reference` doesn't see.
+    db.step(
+      "refuse_truncate_of_basin",
+      """
+        create function refuse_truncate() returns trigger language plpgsql as $refuse$
+        begin
+          raise foreign_key_violation using message =
+            format('%s can''t be truncated, since other tables refer to it', tg_table_name);
+        end
+        $refuse$;
+
+        create trigger refuse_truncate before truncate on basin execute function refuse_truncate()
+        """,
+    ).ignorable(),
+    db.step(
+      "refuse_truncate_of_scenario",
+      "create trigger refuse_truncate before truncate on scenario execute function refuse_truncate()",
+    ).ignorable(),
   ]
 }

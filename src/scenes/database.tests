@@ -183,6 +183,15 @@ test "a basin or a scenario can't go or be renamed while anything refers to it" 
   })
 }
 
+test "basins and scenarios can't be truncated" {
+  with_server(() => {
+    original = upload(admin())
+    before = admin().get("{original}/model").body
+    expect_refused(dangling, ["truncate basin", "truncate scenario", "truncate basin, scenario"])
+    expect admin().get("{original}/model").body == before
+  })
+}
+
 // Runs the statements in one transaction, which only commits once the gate is open.
 fn commits_at_gate(is_serializable: Bool, take statements: List<sql.Statement>) -> Bool {
   statements.push("select pg_advisory_xact_lock_shared(1)")
