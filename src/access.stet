@@ -137,7 +137,7 @@ pub fn lock_and_count_own(modeler: Modeler, edit tx: Tx) -> Int {
 
 // ## A network's contents
 // The library needs `outlives` on a column that names a row and has no foreign key. But no link,
-// gauge or rain can outlive its basin or scenario, since database.stet has a `keep_reference` for
+// gauge or rain can outlive its basin or scenario, since schema.sql has a `keep_reference` for
 // each.
 
 pub type Basins {}

@@ -1,4 +1,5 @@
-// The tables, and the constraints that hold whichever route writes to them.
+// The steps that have made the database, oldest first. Later ones undo parts of earlier ones, so
+// read schema.sql to see what the database is today, and why.
 import server/db
 import server/db_rules
 import server/idempotency_sql
@@ -13,7 +14,7 @@ const is_copy_or_new: Literal = """
   """
 
 // At startup the server runs any of these that it hasn't run before. To change a table, add a step
-// at the end, and never edit one that has run.
+// at the end and bring schema.sql up to date. Never edit a step that has run.
 pub Migrations is db.Schema {
   steps = [
     // Another app has another id, so neither starts on the other's database.
@@ -42,6 +43,9 @@ pub Migrations is db.Schema {
         """,
     ),
     db.step("add_levels", "alter table network add column levels numeric[] not null"),
+
+    // The five foreign keys to `basin` and `scenario` are gone. The `keep_references_` steps drop
+    // them.
     db.step(
       "create_model_tables",
       """
@@ -118,9 +122,8 @@ pub Migrations is db.Schema {
         """,
     ),
 
-    // Adding up a whole network at each commit would make a small merge as slow as a copy. So
-    // triggers keep running totals, from just the rows that each statement adds or removes.
-    // `keep_total` starts one, given an expression for what each row of a table adds to it.
+    // These start the running totals, and the rules that rest on them. This isn't today's
+    // `keep_total`, since `totals_look_up_each_network_once` rewrites it.
     db.step(
       "create_total",
       """
@@ -161,9 +164,6 @@ pub Migrations is db.Schema {
         $keep$
         """,
     ),
-
-    // Each level's volume is weighted by a hash of its place, so that one number stands for the
-    // totals at all of them, and water that moves to another level is noticed.
     db.step(
       "total_area_and_storage",
       """
@@ -184,9 +184,6 @@ pub Migrations is db.Schema {
               where network_id = network.original_id and amount <> 0)
         """,
     ),
-
-    // The rest are checksums. This one counts the basins that a merge replaced in place of the one
-    // that it made, so it only matches the upload's while the history accounts for each original.
     db.step(
       "total_originals",
       """
@@ -196,9 +193,6 @@ pub Migrations is db.Schema {
             - hashtextextended(new_basin, 0) end$$)
         """,
     ),
-
-    // Each link is either still there or listed as removed. A removed one counts as unprotected, so
-    // the history can't account for a protected barrier.
     db.step(
       "total_links",
       """
@@ -217,9 +211,6 @@ pub Migrations is db.Schema {
         select keep_total('rain', 'rain', 'hash_record_extended((scenario, area, depths), 0)')
         """,
     ),
-
-    // Any write to a network's contents adds or updates one of its totals, even if it adds zero. So
-    // these two rules cover every row of an upload, at the cost of a few checks.
     db_rules.on_insert("upload_gains_nothing", "total", is_copy_or_new),
     db_rules.on_update("upload_never_changes", "total", is_copy_or_new),
     db_rules.on_update(
@@ -240,7 +231,7 @@ pub Migrations is db.Schema {
         """,
     ),
 
-    // A basin's id is either an original's or made by one merge, or a trace would be ambiguous.
+    // These two keep a merge from using a basin's id again.
     db.step(
       "index_new_basins",
       """
@@ -258,9 +249,9 @@ pub Migrations is db.Schema {
         """,
     ),
 
-    // Postgres takes a network that its statistics don't list, as any new one is, to have one row.
-    // It may then check a foreign key by reading the whole network, once for each basin. So it's
-    // given no statistics about networks. Restating a column's type drops the ones that it has.
+    // These four were added to steer the checks of the foreign keys that are now gone. They stay
+    // because small merges are quicker with them, as schema.sql says. Restating a column's type
+    // drops the statistics that it has.
     db.step(
       "no_statistics_on_link",
       "alter table link alter network_id set statistics 0, alter network_id type bigint",
@@ -273,9 +264,6 @@ pub Migrations is db.Schema {
       "no_statistics_on_rain",
       "alter table rain alter network_id set statistics 0, alter network_id type bigint",
     ),
-
-    // It does the same if it believes that a table is nearly empty, and autovacuum only corrects
-    // that some time after the commit. So a small table is counted as soon as it gains many rows.
     db.step(
       "recount_small_tables",
       """
@@ -301,8 +289,7 @@ pub Migrations is db.Schema {
         """,
     ),
 
-    // Changing a column that a foreign key could refer to waits for every transaction that has
-    // added one of the account's rows. No key can refer to a partial index, so a new token doesn't.
+    // A partial index takes the place of the `unique` in `create_account`.
     db.step(
       "index_tokens",
       """
@@ -312,7 +299,7 @@ pub Migrations is db.Schema {
     ),
     db.step("drop_token_key", "alter table account drop constraint account_token_hash_key"),
 
-    // The first admin's token is ADMIN_TOKEN, and changing that wouldn't end a stored one.
+    // An earlier release let the first admin have a stored token, beside ADMIN_TOKEN.
     db.step(
       "first_admin_has_no_stored_token",
       """
@@ -321,9 +308,7 @@ pub Migrations is db.Schema {
         """,
     ),
 
-    // A history's obstacles can unpack to gigabytes, which is too much to search at each refusal.
-    // So an entry notes whether it names a protected barrier. A generated column would rewrite the
-    // table, and would search them all again at each copy.
+    // These let a full history drop refusals. A generated column would have rewritten the table.
     db.step(
       "add_names_barrier",
       """
@@ -353,14 +338,7 @@ pub Migrations is db.Schema {
       "alter table network add column dropped_refusals bigint not null default 0",
     ),
 
-    // Postgres checks a foreign key with a query for each deleted row, and no statistics can keep
-    // it from ever choosing a plan that reads the whole network each time. So between a network's
-    // rows, `keep_reference` takes the place of one. It checks a statement's rows together, with no
-    // join, and checks nothing in a network that has been deleted.
-    //
-    // The check first writes a total of zero. That has a network's writers take turns, or fail if
-    // their snapshot is too old, so that two can't each miss the other's change. A long list of ids
-    // isn't looked up by `= any`, for the reason that `store.among` gives.
+    // Triggers take the place of the five foreign keys in `create_model_tables`.
     db.step(
       "create_keep_reference",
       """
@@ -445,9 +423,8 @@ pub Migrations is db.Schema {
         """,
     ),
 
-    // A bad plan for joining a statement's rows to their networks reads every network for each row.
-    // So the totals' triggers, and those that `keep_total` makes later, look up each network once.
-    // `is true` keeps that from becoming a join.
+    // This replaces one condition in `keep_total`, and in each function that it had made.
+    // schema.sql has the result in full.
     db.step(
       "totals_look_up_each_network_once",
       """
