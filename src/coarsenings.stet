@@ -6,7 +6,7 @@ import server/http { SignedIn }
 import server/row_ids { Id }
 import server/verbs { Verbs }
 import ./access { Modeler, Networks, Readable }
-import ./coarsen { Coarsened, Made, Prefix, Refused, Report, coarsen }
+import ./coarsen { Coarsened, Prefix, Report, coarsen }
 import ./grouping { BasinCount, Limits }
 import ./history { Attempt, RemovedLinks }
 import ./merges { group_in }
@@ -81,8 +81,12 @@ fn coarsen_copy(
   store.replace_part(edit tx, writable, done.report.merged_ids(), part)
 
   me = access.account_id(modeler)
-  merged = done.report.merges.map(made => merged_attempt(made, me))
-  refused = done.report.refusals.map(refusal => refused_attempt(refusal, me))
+  merged = done.report.merges.map(
+    made => Attempt.merged(made.new_basin, made.basins, made.removed_links, me)
+  )
+  refused = done.report.refusals.map(
+    refusal => Attempt.refused(refusal.new_basin, refusal.basins, refusal.obstacles, me)
+  )
   history.record_all(edit tx, writable, merged, refused)
   CoarsenReply { network: id, report: done.report }
 }
@@ -145,28 +149,6 @@ fn work_out(edit tx: Tx, rows: Readable, new: NewCoarsening) -> Coarsened {
   }
 
   coarsen(model, history.former_ids(edit tx, rows), new.prefix, limits)
-}
-
-fn merged_attempt(made: Made, modeler_id: Int) -> Attempt {
-  Attempt {
-    outcome: :merged,
-    new_basin: made.new_basin,
-    basins: made.basins,
-    removed_links: json.AsText(RemovedLinks(copy made.removed_links)),
-    obstacles: none,
-    modeler_id,
-  }
-}
-
-fn refused_attempt(refused: Refused, modeler_id: Int) -> Attempt {
-  Attempt {
-    outcome: :refused,
-    new_basin: refused.new_basin,
-    basins: refused.basins,
-    removed_links: json.AsText(RemovedLinks([])),
-    obstacles: json.AsText(copy refused.obstacles),
-    modeler_id,
-  }
 }
 
 // A retry gets this reply for as long as the network is there.

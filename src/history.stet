@@ -33,6 +33,38 @@ pub data Attempt is Json, Row {
   modeler_id: Int,
 }
 
+pub fn Attempt.merged(
+  new_basin: Code,
+  basins: [Code],
+  take removed_links: List<Link>,
+  modeler_id: Int,
+) -> Attempt {
+  Attempt {
+    outcome: :merged,
+    new_basin,
+    basins,
+    removed_links: json.AsText(RemovedLinks(removed_links)),
+    obstacles: none,
+    modeler_id,
+  }
+}
+
+pub fn Attempt.refused(
+  new_basin: Code,
+  basins: [Code],
+  take obstacles: Obstacles,
+  modeler_id: Int,
+) -> Attempt {
+  Attempt {
+    outcome: :refused,
+    new_basin,
+    basins,
+    removed_links: json.AsText(RemovedLinks([])),
+    obstacles: json.AsText(obstacles),
+    modeler_id,
+  }
+}
+
 fn Attempt.names_barrier(self) -> Bool {
   @obstacles is some(found) and not found.value.protected_barriers.is_empty()
 }

@@ -86,23 +86,14 @@ fn merge_basins(modeler: Modeler, edit tx: Tx, id: Id<Networks>, new: NewMerge) 
     fail error.with_field(error.conflict("is or was a basin's id", code: "id_taken"), "new_basin")
   }
 
-  var attempt = Attempt {
-    outcome: :merged,
-    new_basin: new.new_basin,
-    basins: new.basins,
-    removed_links: json.AsText(RemovedLinks([])),
-    obstacles: none,
-    modeler_id: access.account_id(modeler),
-  }
-
+  me = access.account_id(modeler)
   merged = merge(part, group, new.new_basin) catch found {
-    attempt.outcome = :refused
-    attempt.obstacles = json.AsText(found)
-    return MergeReply { network: id, entry: history.record(edit tx, writable, attempt) }
+    refusal = Attempt.refused(new.new_basin, new.basins, found, me)
+    return MergeReply { network: id, entry: history.record(edit tx, writable, refusal) }
   }
 
   store.replace_part(edit tx, writable, new.basins, merged.model)
-  attempt.removed_links = json.AsText(RemovedLinks(take merged.removed_links))
+  attempt = Attempt.merged(new.new_basin, new.basins, take merged.removed_links, me)
   entry = history.record(edit tx, writable, attempt)
   MergeReply { network: id, made: entry.id, entry }
 }
