@@ -174,22 +174,20 @@ pub fn copy_all(edit tx: Tx, from: Readable, to: Writable) {
   )
 }
 
-pub fn lineage(edit tx: Tx, rows: Readable) -> Lineage {
-  Lineage(
-    tx.all<Step>("select new_basin, basins from {rows.merges} where outcome = 'merged' order by id")
+fn merges_made(edit tx: Tx, rows: Readable) -> List<Step> {
+  tx.all<Step>(
+    "select id, new_basin, basins from {rows.merges} where outcome = 'merged' order by id"
   )
 }
 
-data Merged is Row { id: Int, step: Step }
+pub fn lineage(edit tx: Tx, rows: Readable) -> Lineage { Lineage(merges_made(edit tx, rows)) }
 
 // Returns the merge that made the basin, and the entries that its land has been part of since.
 pub fn of_basin(edit tx: Tx, rows: Readable, basin: Code) -> sql.Rows<Merges> {
-  merged = tx.all<Merged>(
-    "select id, new_basin, basins from {rows.merges} where outcome = 'merged' order by id"
-  )
-  moves = steps_taking(merged.map(made => copy made.step), basin)
-  moved_at = moves.map(at => merged[at].id)
-  homes = [copy basin] + moves.map(at => copy merged[at].step.new_basin)
+  steps = merges_made(edit tx, rows)
+  moves = steps_taking(steps, basin)
+  moved_at = moves.map(at => steps[at].id)
+  homes = [copy basin] + moves.map(at => copy steps[at].new_basin)
 
   // A basin can have 100,000 homes and an entry as many basins, so each entry is only searched for
   // the home of its own time. `width_bucket` counts the earlier moves by a binary search, and a

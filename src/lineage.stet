@@ -6,7 +6,8 @@ import graph
 import sql { Row }
 import ./model { Code }
 
-pub data Step is Row { new_basin: Code, basins: List<Code> }
+// A merge that was made. `id` is its entry's in the history.
+pub data Step is Row { id: Int, new_basin: Code, basins: List<Code> }
 
 pub type Lineage { members: Map<Code, List<Code>> }
 
