@@ -318,7 +318,9 @@ spec fn shows_barriers(refusals: [Refused], model: Model, kept: Set<Code>) -> Bo
     }
 }
 
-// Returns a refusal for each pair of basins that only protected barriers keep from merging.
+// Returns a refusal for each pair of basins that share a target level and have a protected barrier
+// between them, unless either is kept. Their areas don't matter, and nor does a pump between them,
+// so the barrier may not be all that keeps them apart.
 fn refusals_in(model: Model, kept: Set<Code>, new_basin: Code) -> List<Refused> {
   claim shows_barriers(result, model, kept)
 

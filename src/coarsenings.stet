@@ -60,19 +60,19 @@ fn coarsen_copy(
   }
 
   // The history and the reply say what really happened.
-  claim before history.record_all(_, rows, merged, refused) {
+  claim before history.record_coarsening(_, rows, merged, refused) {
     access.gave_writable(id, rows)
       and any work_out(_, _, _) returned done { are_entries_of(done.report, merged, refused) }
   }
 
   claim if succeeds {
     store.replace_part returned _
-      and history.record_all returned _
+      and history.record_coarsening returned _
       and any work_out(_, _, _) returned done { done.report == result.report }
   }
 
   claim work_out.calls.size <= 1
-  claim store.replace_part.calls.size <= 1 and history.record_all.calls.size <= 1
+  claim store.replace_part.calls.size <= 1 and history.record_coarsening.calls.size <= 1
 
   access.lock_own_copy(modeler, edit tx, id)
   done = work_out(edit tx, access.readable(modeler.caller, id), new)
@@ -87,7 +87,7 @@ fn coarsen_copy(
   refused = done.report.refusals.map(
     refusal => Attempt.refused(refusal.new_basin, refusal.basins, refusal.obstacles, me)
   )
-  history.record_all(edit tx, writable, merged, refused)
+  history.record_coarsening(edit tx, writable, merged, refused)
   CoarsenReply { network: id, report: done.report }
 }
 

@@ -9,7 +9,7 @@ import ./access { Merges, Readable, Writable }
 import ./lineage { Lineage, Step, steps_taking }
 import ./model { Code, Link }
 import ./obstacles { Obstacles }
-import ./retention { Refusal }
+import ./retention { StoredRefusal }
 
 const max_page_bytes = 1 << 20
 
@@ -85,10 +85,10 @@ pub fn record(edit tx: Tx, rows: Writable, attempt: Attempt) -> Entry {
   entry
 }
 
-// Leaves what recording each in turn would, but skips a refusal of two basins that the history
-// already has. These refusals all name a barrier, so a full history drops them last, and in order.
-// That's why it's enough to make room once, for the last of them.
-pub fn record_all(edit tx: Tx, rows: Writable, merges: [Attempt], refusals: [Attempt]) {
+// Leaves what recording each merge and then each refusal would, but skips a refusal of two basins
+// that the history already has. These refusals all name a barrier, so a full history drops them
+// last, and in order. That's why it's enough to make room once, for the last of them.
+pub fn record_coarsening(edit tx: Tx, rows: Writable, merges: [Attempt], refusals: [Attempt]) {
   require refusals.all(refusal => refusal.names_barrier())
 
   _ = tx.insert_all(rows.merges, merges)
@@ -126,7 +126,7 @@ fn drop_refusals_before(edit tx: Tx, rows: Writable, new: Id<Merges>) {
     """))
   if retention.is_within_limits(used.entries, used.bytes) { return }
 
-  earlier = tx.all<Refusal>(
+  earlier = tx.all<StoredRefusal>(
     "select id, names_barrier, {stored_bytes} as bytes from {refusals} where id <> {new}"
   )
   new_bytes = used.bytes - earlier.sum(refusal => Int(refusal.bytes))

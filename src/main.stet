@@ -29,7 +29,7 @@ claim never uses Db.write except [
   store.insert,
   store.replace_part,
   history.record,
-  history.record_all,
+  history.record_coarsening,
   history.copy_all,
 ]
 
@@ -53,7 +53,7 @@ claim before store.insert(_, to, model) inside db.change {
 // These handlers' own claims say what they may save.
 claim never uses store.replace_part except [merges.merge_basins, coarsenings.coarsen_copy]
 claim never uses history.record except [merges.merge_basins]
-claim never uses history.record_all except [coarsenings.coarsen_copy]
+claim never uses history.record_coarsening except [coarsenings.coarsen_copy]
 claim never uses history.copy_all except [networks.copy_network]
 
 // An upload's size is all that limits a model, and any of these routes may handle the whole of one.

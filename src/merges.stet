@@ -145,13 +145,13 @@ data MergeReply { network: Id<Networks>, made: Id<Merges>? = none, entry: Entry 
 MergeReply is row_ids.Searchable { skip entry }
 
 // It has the fields of any other error, and those of the entry.
-data Refusal is Json { error: Text, code: Text, entry: format.Flat<Entry> }
+data RefusalBody is Json { error: Text, code: Text, entry: format.Flat<Entry> }
 
 // A refusal is a 409 whose transaction still commits, so that reviewers can see it later.
 MergeReply is http.Reply {
   fn respond(take self) -> http.Response {
     if @entry.attempt.value.outcome == :merged { return http.json(201, json.encode(@entry)) }
-    refusal = Refusal {
+    refusal = RefusalBody {
       error: "those basins can't be merged",
       code: "merge_refused",
       entry: format.Flat(@entry),

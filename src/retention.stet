@@ -4,25 +4,25 @@ import sql { Row }
 pub const max_refusals = 10_000
 const max_refusal_bytes = 256 << 20
 
-// A later refusal has a higher id.
-pub data Refusal is Row { id: Int, names_barrier: Bool, bytes: u32 }
+// What a full history needs to know about one of its refusals. A later one has a higher id.
+pub data StoredRefusal is Row { id: Int, names_barrier: Bool, bytes: u32 }
 
 pub fn is_within_limits(count: Int, bytes: Int) -> Bool {
   count <= max_refusals and bytes <= max_refusal_bytes
 }
 
-pub data Choice { dropped: List<Refusal>, kept: List<Refusal> }
+pub data Choice { dropped: List<StoredRefusal>, kept: List<StoredRefusal> }
 
-spec fn leaves_room(refusals: [Refusal], new_bytes: Int) -> Bool {
+spec fn leaves_room(refusals: [StoredRefusal], new_bytes: Int) -> Bool {
   refusals.size + 1 <= 10_000 and refusals.sum(refusal => refusal.bytes) + new_bytes <= 256 << 20
 }
 
-spec fn goes_first(a: Refusal, b: Refusal) -> Bool {
+spec fn goes_first(a: StoredRefusal, b: StoredRefusal) -> Bool {
   if a.names_barrier == b.names_barrier { a.id <= b.id } else { b.names_barrier }
 }
 
 // Chooses the earlier refusals that have to go, to make room for a new one of that size.
-pub fn make_room(earlier: [Refusal], new_bytes: Size) -> Choice {
+pub fn make_room(earlier: [StoredRefusal], new_bytes: Size) -> Choice {
   claim is_permutation(result.dropped + result.kept, earlier)
   claim result.kept.is_empty() or leaves_room(result.kept, new_bytes)
   claim every gone in result.dropped {

@@ -1,11 +1,11 @@
 const mib = 1 << 20
 
 // They're out of order, and take 256 MiB in all.
-const full: List<Refusal> = [
-  Refusal { id: 4, names_barrier: false, bytes: 100 * mib },
-  Refusal { id: 3, names_barrier: true, bytes: 100 * mib },
-  Refusal { id: 1, names_barrier: true, bytes: 55 * mib },
-  Refusal { id: 2, names_barrier: false, bytes: mib },
+const full: List<StoredRefusal> = [
+  StoredRefusal { id: 4, names_barrier: false, bytes: 100 * mib },
+  StoredRefusal { id: 3, names_barrier: true, bytes: 100 * mib },
+  StoredRefusal { id: 1, names_barrier: true, bytes: 55 * mib },
+  StoredRefusal { id: 2, names_barrier: false, bytes: mib },
 ]
 
 fn dropped_for(new_bytes: Size) -> List<Int> {
