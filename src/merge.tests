@@ -1,4 +1,4 @@
-import ./model { Basin, max_area, max_volume }
+import ./model { Basin, max_total_area, max_total_volume }
 import ./samples { polder }
 import ./validate { validate }
 
@@ -45,10 +45,10 @@ test "the largest totals that an upload may have fit in one basin" {
   var model = polder()
   model.links.retain(link => not link.is_protected())
   model.basins[2].target_level = -1.5
-  model.basins[0].area = max_area - 43_000.75
-  model.basins[0].storage[2] = max_volume - 21_000
+  model.basins[0].area = max_total_area - 43_000.75
+  model.basins[0].storage[2] = max_total_volume - 21_000
   validate(model)
   whole = merged(model, ["east", "north", "river", "south", "town"])
-  expect whole.basins[0].area == max_area and whole.basins[0].storage[2] == max_volume
+  expect whole.basins[0].area == max_total_area and whole.basins[0].storage[2] == max_total_volume
   validate(whole)
 }

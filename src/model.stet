@@ -18,14 +18,14 @@ pub type CubicMeters = Decimal(3)
 pub type CubicMetersPerSecond = Decimal(6)
 pub type Millimeters = Decimal(3)
 
-// These two also bound a whole model's totals, so any of its basins can be added together. They
-// keep amounts to 15 digits, which a client's floats can hold.
-pub const max_area: SquareMeters = 1_000_000_000_000
-pub const max_volume: CubicMeters = 1_000_000_000_000
+// These two bound a whole model's totals as well as one basin's, so any of its basins can be added
+// together. They keep amounts to 15 digits, which a client's floats can hold.
+pub const max_total_area: SquareMeters = 1_000_000_000_000
+pub const max_total_volume: CubicMeters = 1_000_000_000_000
 
 pub type Level = Meters where -10_000 <= it <= 10_000
-pub type Area = SquareMeters where 0 < it <= max_area
-pub type Volume = CubicMeters where 0 <= it <= max_volume
+pub type Area = SquareMeters where 0 < it <= max_total_area
+pub type Volume = CubicMeters where 0 <= it <= max_total_volume
 pub type Capacity = CubicMetersPerSecond where 0 <= it <= 1_000_000
 pub type Depth = Millimeters where 0 <= it <= 100_000
 

@@ -1,5 +1,7 @@
 // Checks that the parts of an uploaded model fit together. Their types check each value alone.
-import ./model { Basin, Code, CubicMeters, Link, Model, SquareMeters, max_area, max_volume }
+import ./model {
+  Basin, Code, CubicMeters, Link, Model, SquareMeters, max_total_area, max_total_volume,
+}
 import ./basins { total_area, total_storage }
 import ./validity {
   are_basins_valid, are_rising, has_basin, is_link_valid, is_rainfall_valid, is_valid, never_falls,
@@ -66,8 +68,9 @@ fn check_basins(basins: [Basin], level_count: Size) {
   if basins.is_empty() { fail flaw("basins", "can't be empty") }
   var area: SquareMeters = 0, volume: CubicMeters = 0
   for at, basin in basins {
-    invariant area.units == total_area(basins[..at]) and area <= max_area
-    invariant volume.units == total_storage(basins[..at], level_count - 1) and volume <= max_volume
+    invariant area.units == total_area(basins[..at]) and area <= max_total_area
+    invariant volume.units == total_storage(basins[..at], level_count - 1)
+      and volume <= max_total_volume
     invariant every level in 0..level_count { total_storage(basins[..at], level) <= volume.units }
 
     if basin.storage.size != level_count {
@@ -82,8 +85,8 @@ fn check_basins(basins: [Basin], level_count: Size) {
     prove every level in 0..level_count { basin.storage[level] <= basin.storage[level_count - 1] }
     volume += basin.storage.last() else panic("there's at least one level")
     area += basin.area
-    if volume > max_volume { fail flaw("basins", "hold too much water in all") }
-    if area > max_area { fail flaw("basins", "cover too much land in all") }
+    if volume > max_total_volume { fail flaw("basins", "hold too much water in all") }
+    if area > max_total_area { fail flaw("basins", "cover too much land in all") }
   }
 }
 

@@ -23,10 +23,10 @@ test "levels rise, and each basin's storage follows them" {
 }
 
 test "the totals fit in one basin" {
-  expect flaw_after(model => model.basins[0].area = max_area - 43_000.75) == "none"
-  expect flaw_after(model => model.basins[0].area = max_area - 43_000.74) == "basins"
-  expect flaw_after(model => model.basins[0].storage[2] = max_volume - 21_000) == "none"
-  expect flaw_after(model => model.basins[0].storage[2] = max_volume - 20_999.999) == "basins"
+  expect flaw_after(model => model.basins[0].area = max_total_area - 43_000.75) == "none"
+  expect flaw_after(model => model.basins[0].area = max_total_area - 43_000.74) == "basins"
+  expect flaw_after(model => model.basins[0].storage[2] = max_total_volume - 21_000) == "none"
+  expect flaw_after(model => model.basins[0].storage[2] = max_total_volume - 20_999.999) == "basins"
 }
 
 test "no id is used twice in a list" {

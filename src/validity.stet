@@ -1,6 +1,6 @@
 // What it means for the parts of a model to fit together. Only claims use these.
 import ./basins { total_area, total_storage }
-import ./model { Basin, Code, Level, Link, Model, Rain, max_area, max_volume }
+import ./model { Basin, Code, Level, Link, Model, Rain, max_total_area, max_total_volume }
 
 pub spec fn is_valid(model: Model) -> Bool { is_valid_part(model, []) }
 
@@ -29,8 +29,8 @@ pub spec fn are_rising(levels: [Level]) -> Bool {
 pub spec fn are_basins_valid(basins: [Basin], level_count: Int) -> Bool {
   basins.size > 0
     and (every basin in basins { basin.storage.size == level_count and never_falls(basin) })
-    and total_area(basins) <= max_area.units
-    and every level in 0..level_count { total_storage(basins, level) <= max_volume.units }
+    and total_area(basins) <= max_total_area.units
+    and every level in 0..level_count { total_storage(basins, level) <= max_total_volume.units }
 }
 
 pub spec fn never_falls(basin: Basin) -> Bool {
@@ -71,8 +71,8 @@ pub proof fn sums_stay_in_range(model: Model, elsewhere: [Code], group: Set<Code
   require is_valid_part(model, elsewhere)
 
   spec members = model.basins.filter(basin => group.has(basin.id))
-  claim 0 <= total_area(members) <= max_area.units
+  claim 0 <= total_area(members) <= max_total_area.units
   claim every level in 0..model.levels.size {
-    0 <= total_storage(members, level) <= max_volume.units
+    0 <= total_storage(members, level) <= max_total_volume.units
   }
 }
