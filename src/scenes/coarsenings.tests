@@ -354,3 +354,23 @@ test "min_area has to be an area, with a max_area that's at least as large" {
     expect model_of(admin(), draft) == before and entry_ids(draft).is_empty()
   })
 }
+
+test "a request with no limit is refused first, and a coarsening's min_area only after its network" {
+  with_server(() => {
+    (original, bo) = (upload(admin()), add_account("bo"))
+    bos_copy = copy_of(bo, original)
+    (no_limit, only_min_area) = (`{"prefix":"c"}`, `{"prefix":"c","min_area":5}`)
+    for (network, status) in [("/networks/99", 404), (copy bos_copy, 403), (original, 409)] {
+      for route in ["/coarsen", "/coarsen/preview"] {
+        reply = admin().post(network + route, no_limit)
+        expect reply.status() == 400 and reply.contains("needs max_area or target_basins")
+      }
+
+      expect post_coarsen(admin(), network, only_min_area).status() == status
+      expect post_preview(admin(), network, only_min_area).text_at("field") == "min_area"
+    }
+
+    both_wrong = `{"prefix":"c","min_area":5,"keep_basins":["sea"]}`
+    expect post_coarsen(bo, bos_copy, both_wrong).text_at("field") == "min_area"
+  })
+}
