@@ -1,36 +1,19 @@
 // The routes for coarsening a whole network, and for seeing first what that would do.
-import error
-import json { Json }
+import json
 import server/db { Tx }
 import server/http { SignedIn }
 import server/row_ids { Id }
 import server/verbs { Verbs }
 import ./access { Modeler, Networks, Readable }
-import ./coarsen { Coarsened, Prefix, Report, coarsen }
-import ./grouping { BasinCount, Limits }
+import ./coarsen { Coarsened, Report, coarsen }
 import ./history { Attempt, RemovedLinks }
-import ./merges { group_in }
-import ./model { Area, Code }
+import ./requests { NewCoarsening }
 import ./store
 
 pub fn add_routes(edit router: http.Router<Text>) {
   router.change("POST /networks/:id/coarsen", coarsen_copy)
   router.query("POST /networks/:id/coarsen/preview", preview)
 }
-
-// A `where` can't name the field at fault, so `work_out` refuses a `min_area` that's on its own.
-data NewCoarsening {
-  prefix: Prefix,
-  max_area: Area? = none,
-  min_area: Area? = none,
-  target_basins: BasinCount? = none,
-  keep_basins: List<Code> = [],
-  keep_pumps: Bool = true,
-}
-  where max_area is not none or target_basins is not none or min_area is not none,
-    "needs max_area or target_basins"
-
-NewCoarsening is Json
 
 fn preview(reader: SignedIn<Text>, edit tx: Tx, id: Id<Networks>, new: NewCoarsening) -> Report {
   claim if succeeds {
@@ -39,6 +22,7 @@ fn preview(reader: SignedIn<Text>, edit tx: Tx, id: Id<Networks>, new: NewCoarse
     }
   }
 
+  new.check_min_area()
   work_out(edit tx, access.readable(reader, id), new).report
 }
 
@@ -75,6 +59,7 @@ fn coarsen_copy(
   claim store.replace_part.calls.size <= 1 and history.record_coarsening.calls.size <= 1
 
   access.lock_own_copy(modeler, edit tx, id)
+  new.check_min_area()
   done = work_out(edit tx, access.readable(modeler.caller, id), new)
   writable = access.writable(modeler, id)
   part = done.model.part(done.report.new_ids())
@@ -111,7 +96,10 @@ spec fn are_entries_of(report: Report, merged: [Attempt], refused: [Attempt]) ->
     }
 }
 
+// Loads the network and coarsens it, but saves nothing.
 fn work_out(edit tx: Tx, rows: Readable, new: NewCoarsening) -> Coarsened {
+  proved require if new.min_area is some(least) { new.max_area is some(most) and least <= most }
+
   // What's coarsened is what was loaded, as the request asked.
   claim before coarsen(model, former_ids, prefix, limits) {
     (any store.load(_, from) returned loaded { identical(from, rows) and loaded == model })
@@ -130,24 +118,8 @@ fn work_out(edit tx: Tx, rows: Readable, new: NewCoarsening) -> Coarsened {
     any coarsen(_, _, _, _) returned done { done == result }
   }
 
-  claim if succeeds and new.min_area is some(least) { new.max_area is some(most) and least <= most }
-
-  if new.min_area is some(least) and not (new.max_area is some(most) and least <= most) {
-    fail error.with_field(
-      error.bad_request("needs a max_area that's at least as large"),
-      "min_area",
-    )
-  }
-
   model = store.load(edit tx, rows)
-  limits = Limits {
-    max_area: new.max_area,
-    min_area: new.min_area,
-    target_basins: new.target_basins,
-    keep_basins: group_in(model, new.keep_basins, "keep_basins"),
-    keep_pumps: new.keep_pumps,
-  }
-
+  limits = new.limits_for(model)
   coarsen(model, history.former_ids(edit tx, rows), new.prefix, limits)
 }
 

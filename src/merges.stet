@@ -10,10 +10,10 @@ import server/verbs { Verbs }
 import ./access { Merges, Modeler, Network, Networks }
 import ./history { Attempt, Entry, Outcome, RemovedLinks }
 import ./merge { merge }
-import ./model { Code, Model }
+import ./model { Code }
 import ./obstacles { Obstacles }
+import ./requests { NewMerge, group_in }
 import ./store
-import ./validity { has_basin }
 
 pub fn add_routes(edit router: http.Router<Text>) {
   router.change("POST /networks/:id/merges", merge_basins)
@@ -36,9 +36,6 @@ fn list_merges(
   if filter.outcome is some(outcome) { entries = entries.where("outcome = {outcome}") }
   history.page(edit tx, entries, paging.page())
 }
-
-type Chosen = List<Code> where it.size >= 2, "must list at least two basins"
-data NewMerge is Json { basins: Chosen, new_basin: Code }
 
 fn merge_basins(modeler: Modeler, edit tx: Tx, id: Id<Networks>, new: NewMerge) -> MergeReply {
   // Nothing is read until the network in the path is locked. Then the chosen basins are loaded.
@@ -111,31 +108,6 @@ spec fn is_outcome_true(attempt: Attempt) -> Bool {
         attempt.obstacles is some(saved) and saved.value == found
       }
   }
-}
-
-// Fails unless each of `chosen` is a different basin of the model. `field` is the request's name
-// for them.
-pub fn group_in(model: Model, chosen: [Code], field: Str) -> Set<Code> {
-  claim succeeds
-    == (chosen.all_distinct(id => id) and every id in chosen { has_basin(model.basins, id) })
-  claim if succeeds { result.keys() == chosen }
-
-  known = Set.of(model.basins.map(basin => copy basin.id))
-  var group = Set<Code>()
-  for at, id in chosen {
-    invariant group.keys() == chosen[..at]
-
-    if not known.has(id) {
-      unknown = error.conflict("isn't one of the network's basins", code: "unknown_basin")
-      fail error.with_field(unknown, "{field}[{at}]")
-    }
-
-    if not group.add(id) {
-      fail error.with_field(error.bad_request("is listed twice"), "{field}[{at}]")
-    }
-  }
-
-  group
 }
 
 // A retry gets this reply for as long as the rows with these ids are there. So it only has the
