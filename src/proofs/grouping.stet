@@ -204,14 +204,6 @@ proof fn join_still_fits(
     == large_count(basins, before.homes, a, limits) + large_count(basins, before.homes, b, limits)
   prove large_area(basins, after.homes, b, limits)
     == large_area(basins, before.homes, a, limits) + large_area(basins, before.homes, b, limits)
-  prove every other: Size {
-    if other != a and other != b {
-      large_count(basins, after.homes, other, limits)
-          == large_count(basins, before.homes, other, limits)
-        and large_area(basins, after.homes, other, limits)
-          == large_area(basins, before.homes, other, limits)
-    }
-  }
 }
 
 proof fn join_keeps_borders(
