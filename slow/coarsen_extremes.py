@@ -8,7 +8,8 @@ import os
 import sys
 
 sys.path.insert(0, os.path.join(os.path.dirname(os.path.realpath(__file__)), "../test/lib"))
-from service import CHANNEL, DIKE, call, coarsen, copy_of, linked_basins, row_of_basins, running, upload
+from models import CHANNEL, DIKE, channels_along, diked_row, linked_basins
+from service import call, coarsen, copy_of, running, upload
 
 
 def names(count):
@@ -48,7 +49,7 @@ with running():
 
     # The group that has nearly all of the links is the least at every step.
     ids = names(46)
-    model = linked_basins(ids, [("0", "1", CHANNEL)] * 300_000 + [(a, b, CHANNEL) for a, b in zip(ids, ids[1:])])
+    model = linked_basins(ids, [("0", "1", CHANNEL)] * 300_000 + channels_along(ids))
     for n, basin in enumerate(model["basins"]):
         basin["area"] = 2**n / 100
     check(model, 1, 0)
@@ -60,5 +61,5 @@ with running():
 
     gauges = [{"id": id, "basin": "0"} for id in names(600_000)]
     check({**linked_basins(names(2), pairs_of(names(2))), "gauges": gauges}, 1, 0)
-    check(row_of_basins(count=4, levels=250_000, steps=0), 2, 1)
-    check(row_of_basins(count=8, levels=1, steps=1_000_000), 2, 1)
+    check(diked_row(count=4, levels=250_000, steps=0), 2, 1)
+    check(diked_row(count=8, levels=1, steps=1_000_000), 2, 1)

@@ -7,9 +7,10 @@ import os
 import sys
 
 sys.path.insert(0, os.path.join(os.path.dirname(os.path.realpath(__file__)), "../test/lib"))
-import service
+from models import diked_row
+from service import merge_all_but_last, running
 
-with service.running():
-    service.merge_all_but_last(service.row_of_basins(count=130_000, levels=1, steps=0))
-    service.merge_all_but_last(service.row_of_basins(count=4, levels=250_000, steps=0))
-    service.merge_all_but_last(service.row_of_basins(count=8, levels=1, steps=1_000_000))
+with running():
+    merge_all_but_last(diked_row(count=130_000, levels=1, steps=0))
+    merge_all_but_last(diked_row(count=4, levels=250_000, steps=0))
+    merge_all_but_last(diked_row(count=8, levels=1, steps=1_000_000))

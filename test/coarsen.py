@@ -6,7 +6,8 @@ import sys
 import time
 
 sys.path.insert(0, os.path.join(os.path.dirname(os.path.realpath(__file__)), "lib"))
-from service import CHANNEL, DIKE, coarsen, copy_of, linked_basins, running, upload
+from models import CHANNEL, DIKE, channels_along, linked_basins
+from service import coarsen, copy_of, running, upload
 
 
 def coarsen_region():
@@ -25,7 +26,7 @@ def coarsen_region():
 
 def coarsen_row():
     ids = [f"b{n:05}" for n in range(100_000)]
-    draft = copy_of(upload(linked_basins(ids, [(a, b, CHANNEL) for a, b in zip(ids, ids[1:])])))
+    draft = copy_of(upload(linked_basins(ids, channels_along(ids))))
     report = coarsen(draft, {"prefix": "c", "max_area": 4})
     assert (report["basins_before"], report["basins_after"]) == (100_000, 25_000)
     merges = [(merge["new_basin"], merge["basins"]) for merge in report["merges"]]

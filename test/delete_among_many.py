@@ -4,7 +4,8 @@ import os
 import sys
 
 sys.path.insert(0, os.path.join(os.path.dirname(os.path.realpath(__file__)), "lib"))
-from cleanups import add_networks_of_others, clean_up, delete_about_as_quickly, rainy_row, stop_autovacuum, time_delete
+from cleanups import add_networks_of_others, clean_up, delete_about_as_quickly, stop_autovacuum, time_delete
+from models import rainy_row
 from service import running, upload
 
 with running():

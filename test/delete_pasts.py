@@ -8,11 +8,9 @@ import random
 import sys
 
 sys.path.insert(0, os.path.join(os.path.dirname(os.path.realpath(__file__)), "lib"))
-from cleanups import (
-    TABLES, add_networks_of_others, clean_up, delete_about_as_quickly, rainy_row, stop_autovacuum, time_delete,
-    upload_during_cleanup,
-)
-from service import CHANNEL, linked_basins, running, sql, upload
+from cleanups import TABLES, add_networks_of_others, clean_up, delete_about_as_quickly, stop_autovacuum, time_delete, upload_during_cleanup
+from models import CHANNEL, linked_basins, rainy_row
+from service import running, sql, upload
 
 SMALL = rainy_row(2)
 MODELS = {

@@ -5,7 +5,8 @@ import sys
 import time
 
 sys.path.insert(0, os.path.join(os.path.dirname(os.path.realpath(__file__)), "lib"))
-from service import CHANNEL, DIKE, call, copy_of, linked_basins, running, sql, upload
+from models import CHANNEL, DIKE, linked_basins
+from service import call, copy_of, running, sql, upload
 
 COUNT = 140_000
 COLUMNS = "network_id, outcome, new_basin, basins, removed_links, obstacles, names_barrier, modeler_id"

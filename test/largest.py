@@ -4,7 +4,8 @@ import os
 import sys
 
 sys.path.insert(0, os.path.join(os.path.dirname(os.path.realpath(__file__)), "lib"))
-import service
+from models import diked_row
+from service import merge_all_but_last, running
 
-with service.running():
-    service.merge_all_but_last(service.row_of_basins(count=12_000, levels=100, steps=48))
+with running():
+    merge_all_but_last(diked_row(count=12_000, levels=100, steps=48))

@@ -4,12 +4,13 @@ import os
 import sys
 
 sys.path.insert(0, os.path.join(os.path.dirname(os.path.realpath(__file__)), "lib"))
-from service import call, copy_of, row_of_basins, running, sql, upload
+from models import diked_row
+from service import call, copy_of, running, sql, upload
 
 DIKES = 220_000
 
 with running():
-    model = row_of_basins(count=2, levels=1, steps=0)
+    model = diked_row(count=2, levels=1, steps=0)
     model["links"] = [{**model["links"][0], "id": f"{n:x}"} for n in range(DIKES)]
     draft = copy_of(upload(model))
     merge = {"basins": ["b0", "b1"], "new_basin": "all"}

@@ -5,7 +5,8 @@ import sys
 from concurrent.futures import ThreadPoolExecutor
 
 sys.path.insert(0, os.path.join(os.path.dirname(os.path.realpath(__file__)), "lib"))
-from service import call, copy_of, row_of_basins, running, upload
+from models import diked_row
+from service import call, copy_of, running, upload
 
 CLIENTS, MERGES = 10, 25
 
@@ -32,7 +33,7 @@ def check(draft, merges):
 
 
 with running():
-    original = upload(row_of_basins(count=4_000, levels=20, steps=12))
+    original = upload(diked_row(count=4_000, levels=20, steps=12))
     shared = copy_of(original)
     with ThreadPoolExecutor(CLIENTS) as pool:
         for draft in list(pool.map(work, range(CLIENTS))):

@@ -4,21 +4,9 @@ import os
 import subprocess
 import time
 
-from service import CHANNEL, call, linked_basins, sql, upload
+from service import call, sql, upload
 
 TABLES = ["network", "total", "basin", "link", "gauge", "scenario", "rain", "merge_attempt"]
-
-
-def rainy_row(basins, scenarios=1, steps=1):
-    """Channels join the basins in a row. Each has a gauge, and rain in every scenario."""
-    ids = [f"b{n}" for n in range(basins)]
-    names = ["storm"] if scenarios == 1 else [f"s{n}" for n in range(scenarios)]
-    return {
-        **linked_basins(ids, [(a, b, CHANNEL) for a, b in zip(ids, ids[1:])]),
-        "gauges": [{"id": id, "basin": id} for id in ids],
-        "scenarios": [{"id": name, "step_minutes": 5, "steps": steps} for name in names],
-        "rainfall": [{"scenario": name, "basin": id, "area": 1, "depths": [1] * steps} for name in names for id in ids],
-    }
 
 
 def stop_autovacuum():

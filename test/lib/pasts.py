@@ -1,16 +1,17 @@
 """Times requests on databases with different pasts."""
 import time
 
-from service import call, copy_of, row_of_basins, running, sql, upload
+from models import diked_row
+from service import call, copy_of, running, sql, upload
 
 BASINS = 25_000
-LARGE = row_of_basins(count=BASINS, levels=1, steps=1)
+LARGE = diked_row(count=BASINS, levels=1, steps=1)
 TABLES = "network, basin, link, gauge, scenario, rain, merge_attempt"
 
 
 def use_small_networks():
     for _ in range(6):
-        draft = copy_of(upload(row_of_basins(count=5, levels=1, steps=1)))
+        draft = copy_of(upload(diked_row(count=5, levels=1, steps=1)))
         call(201, "POST", draft + "/merges", {"basins": ["b0", "b1"], "new_basin": "new"})
         call(200, "GET", draft + "/trace/new")
         call(200, "POST", draft + "/coarsen", {"prefix": "c", "target_basins": 1})
@@ -19,11 +20,11 @@ def use_small_networks():
 
 def add_networks_of_one_link():
     for _ in range(300):
-        upload(row_of_basins(count=2, levels=1, steps=1))
+        upload(diked_row(count=2, levels=1, steps=1))
 
 
 def add_network_of_parallel_links():
-    model = row_of_basins(count=2, levels=1, steps=1)
+    model = diked_row(count=2, levels=1, steps=1)
     model["links"] = [{"id": f"c{n}", "kind": "channel", "from": "b0", "to": "b1"} for n in range(20_000)]
     upload(model)
 
@@ -31,7 +32,7 @@ def add_network_of_parallel_links():
 def add_and_delete_large_network():
     original = upload(LARGE)
     draft = copy_of(original)
-    upload(row_of_basins(count=2, levels=1, steps=1))  # It keeps the emptied tables from shrinking.
+    upload(diked_row(count=2, levels=1, steps=1))  # It keeps the emptied tables from shrinking.
     for network in [draft, original]:
         call(204, "DELETE", network)
 

@@ -11,8 +11,6 @@ from decimal import Decimal
 URL = os.environ["URL"]
 TOKEN = "the-admin-token-for-scripts"
 MAX_BODY = 16 << 20
-CHANNEL = {"kind": "channel"}
-DIKE = {"kind": "barrier", "protected": True}
 
 
 def encode(body):
@@ -128,32 +126,3 @@ def merge_all_but_last(model):
     assert len(list(history(draft))) == small_merges + 2
     call(204, "DELETE", draft)
     call(204, "DELETE", original)
-
-
-def linked_basins(ids, links):
-    """Each basin has the area 1. A link is its two ends, and CHANNEL or DIKE."""
-    return {
-        "levels": [0],
-        "basins": [{"id": id, "area": 1, "target_level": 0, "storage": [1]} for id in ids],
-        "links": [{"id": f"{n:x}", "from": a, "to": b, **kind} for n, (a, b, kind) in enumerate(links)],
-    }
-
-
-def row_of_basins(count, levels, steps):
-    """Channels join the basins in a row, apart from the last, which is behind a dike."""
-    ids = [f"b{n}" for n in range(count)]
-    links = [{"id": f"c{n}", "kind": "channel", "from": ids[n], "to": ids[n + 1]} for n in range(count - 2)]
-    links.append({"id": "dike", "kind": "barrier", "from": ids[-2], "to": ids[-1], "protected": True})
-    storage = [round(n * 1000.001, 3) for n in range(levels)]
-    model = {
-        "levels": [n / 100 for n in range(levels)],
-        "basins": [{"id": id, "area": 2500.01, "target_level": 0, "storage": storage} for id in ids],
-        "links": links,
-    }
-    if steps:
-        model["gauges"] = [{"id": id, "basin": id} for id in ids]
-        model["scenarios"] = [{"id": "storm", "step_minutes": 5, "steps": steps}]
-        model["rainfall"] = [
-            {"scenario": "storm", "basin": id, "area": 2500.01, "depths": [1] * steps} for id in ids
-        ]
-    return model
