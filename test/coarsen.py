@@ -3,11 +3,11 @@
 import os
 import random
 import sys
-import time
 
 sys.path.insert(0, os.path.join(os.path.dirname(os.path.realpath(__file__)), "lib"))
 from models import CHANNEL, DIKE, channels_along, linked_basins
 from service import coarsen, copy_of, running, upload
+from timing import timed
 
 
 def coarsen_region():
@@ -18,9 +18,8 @@ def coarsen_region():
         basin["area"] = rng.randint(1, 100)
     draft = copy_of(upload(model))
 
-    started = time.monotonic()
-    report = coarsen(draft, {"prefix": "c", "target_basins": 324})
-    assert time.monotonic() - started < 10
+    seconds, report = timed(lambda: coarsen(draft, {"prefix": "c", "target_basins": 324}))
+    assert seconds < 10
     assert report["basins_after"] == 324 and report["refusals"]
 
 

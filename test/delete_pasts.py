@@ -8,9 +8,10 @@ import random
 import sys
 
 sys.path.insert(0, os.path.join(os.path.dirname(os.path.realpath(__file__)), "lib"))
-from cleanups import TABLES, add_networks_of_others, clean_up, delete_about_as_quickly, stop_autovacuum, time_delete, upload_during_cleanup
+from database import add_networks_of_others, clean_up, delete_every_network, stop_autovacuum, upload_during_cleanup
 from models import CHANNEL, linked_basins, rainy_row
-from service import running, sql, upload
+from service import running, upload
+from timing import delete_about_as_quickly, time_delete
 
 SMALL = rainy_row(2)
 MODELS = {
@@ -57,6 +58,5 @@ with running():
     stop_autovacuum()
     seconds_when_new = {name: time_delete(upload(model)) for name, model in MODELS.items()}
     for seed in range(first, last + 1):
-        sql("delete from network")
-        sql(f"vacuum full {', '.join(TABLES)}")
+        delete_every_network()
         try_past(seed, seconds_when_new)

@@ -4,9 +4,10 @@ import os
 import sys
 
 sys.path.insert(0, os.path.join(os.path.dirname(os.path.realpath(__file__)), "lib"))
-from cleanups import clean_up, delete_about_as_quickly, stop_autovacuum, time_delete, upload_during_cleanup
+from database import clean_up, stop_autovacuum, upload_during_cleanup
 from models import rainy_row
 from service import call, running, upload
+from timing import delete_about_as_quickly, time_delete
 
 POLDER = os.path.join(os.path.dirname(os.path.realpath(__file__)), "../examples/polder.json")
 

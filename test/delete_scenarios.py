@@ -4,9 +4,10 @@ import os
 import sys
 
 sys.path.insert(0, os.path.join(os.path.dirname(os.path.realpath(__file__)), "lib"))
-from cleanups import clean_up, delete_about_as_quickly, stop_autovacuum, time_delete
+from database import clean_up, stop_autovacuum
 from models import rainy_row
 from service import running, upload
+from timing import delete_about_as_quickly, time_delete
 
 with running():
     stop_autovacuum()

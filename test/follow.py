@@ -2,14 +2,14 @@
 """Follows a basin in seconds through the largest history: 140,000 merges in a chain, and 10,000 refusals of 256 MiB."""
 import os
 import sys
-import time
 
 sys.path.insert(0, os.path.join(os.path.dirname(os.path.realpath(__file__)), "lib"))
+from database import HISTORY_COLUMNS, sql
 from models import CHANNEL, DIKE, linked_basins
-from service import call, copy_of, running, sql, upload
+from service import call, copy_of, running, upload
+from timing import timed
 
 COUNT = 140_000
-COLUMNS = "network_id, outcome, new_basin, basins, removed_links, obstacles, names_barrier, modeler_id"
 
 
 def make_history():
@@ -23,24 +23,23 @@ def make_history():
 
     # This is what sending each entry would leave, apart from which merge lists each link, and is much quicker.
     sql(f"""
-        insert into merge_attempt ({COLUMNS}) select {COLUMNS} from merge_attempt,
+        insert into merge_attempt ({HISTORY_COLUMNS}) select {HISTORY_COLUMNS} from merge_attempt,
           generate_series(2, (254 << 20) / pg_column_size(basins)) where id = {large};
         with whole as (delete from merge_attempt where id = {merge} returning *)
-        insert into merge_attempt ({COLUMNS})
+        insert into merge_attempt ({HISTORY_COLUMNS})
         select network_id, outcome, 'm' || n, array[case n when 1 then '0' else 'm' || n - 1 end, n::text],
           case n when 1 then removed_links else '[]' end, null, false, modeler_id
         from whole, generate_series(1, {COUNT}) as n order by n;
         with last as (delete from merge_attempt where id = {small} returning *)
-        insert into merge_attempt ({COLUMNS}) select {COLUMNS} from last,
+        insert into merge_attempt ({HISTORY_COLUMNS}) select {HISTORY_COLUMNS} from last,
           generate_series((select count(*) from merge_attempt where outcome = 'refused'), 10000)""")
     return draft
 
 
 def first_page(draft, query):
-    started = time.monotonic()
-    items = call(200, "GET", f"{draft}/merges?limit=100&{query}")["items"]
-    assert time.monotonic() - started < 20
-    return [item["new_basin"] for item in items]
+    seconds, page = timed(lambda: call(200, "GET", f"{draft}/merges?limit=100&{query}"))
+    assert seconds < 20
+    return [item["new_basin"] for item in page["items"]]
 
 
 with running():

@@ -4,8 +4,9 @@ import os
 import sys
 
 sys.path.insert(0, os.path.join(os.path.dirname(os.path.realpath(__file__)), "lib"))
+from database import HISTORY_COLUMNS, sql
 from models import diked_row
-from service import call, copy_of, running, sql, upload
+from service import call, copy_of, running, upload
 
 DIKES = 220_000
 
@@ -17,8 +18,9 @@ with running():
     call(409, "POST", draft + "/merges", merge)
 
     # This is what sending it 299 more times once left, and is much quicker. It's over 256 MiB.
-    columns = "network_id, outcome, new_basin, basins, removed_links, obstacles, names_barrier, modeler_id"
-    sql(f"insert into merge_attempt ({columns}) select {columns} from merge_attempt, generate_series(1, 299)")
+    sql(f"""
+        insert into merge_attempt ({HISTORY_COLUMNS})
+        select {HISTORY_COLUMNS} from merge_attempt, generate_series(1, 299)""")
 
     first = call(200, "GET", draft + "/merges")
     second = call(200, "GET", f"{draft}/merges?after={first['next']}")

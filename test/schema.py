@@ -7,7 +7,8 @@ import sys
 
 HERE = os.path.dirname(os.path.realpath(__file__))
 sys.path.insert(0, os.path.join(HERE, "lib"))
-from service import running, sql
+from database import sql
+from service import running
 
 
 def respaced(text):

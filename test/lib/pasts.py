@@ -1,12 +1,14 @@
 """Times requests on databases with different pasts."""
-import time
-
+from database import TABLES, delete_every_network, sql
 from models import diked_row
-from service import call, copy_of, running, sql, upload
+from service import call, copy_of, running, upload
+from timing import timed
 
 BASINS = 25_000
 LARGE = diked_row(count=BASINS, levels=1, steps=1)
-TABLES = "network, basin, link, gauge, scenario, rain, merge_attempt"
+
+# These pasts leave the running totals to autovacuum.
+VACUUMED = [table for table in TABLES if table != "total"]
 
 
 def use_small_networks():
@@ -40,13 +42,11 @@ def add_and_delete_large_network():
 def time_requests(requests):
     seconds = {}
 
-    def timed(name, request):
-        started = time.monotonic()
-        reply = request()
-        seconds[name] = time.monotonic() - started
+    def record(name, request):
+        seconds[name], reply = timed(request)
         return reply
 
-    requests(timed)
+    requests(record)
     return seconds
 
 
@@ -58,10 +58,9 @@ def compare_with_new_database(requests):
     problems = []
     for fill in [use_small_networks, add_networks_of_one_link, add_network_of_parallel_links, add_and_delete_large_network]:
         with running():
-            sql("delete from network")
-            sql(f"vacuum full {TABLES}")
+            delete_every_network(VACUUMED)
             fill()
-            sql(f"vacuum analyze {TABLES}")
+            sql(f"vacuum analyze {', '.join(VACUUMED)}")
             use_small_networks()  # Postgres keeps a statement's plan once it has run five times.
             for route, took in time_requests(requests).items():
                 if took > allowed:

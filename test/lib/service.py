@@ -38,10 +38,6 @@ def call(status, method, path, body=None):
     return json.loads(text, parse_float=Decimal) if text.startswith(b"{") else text
 
 
-def sql(statement):
-    subprocess.run(["psql", "-Xqv", "ON_ERROR_STOP=1", "-c", statement, os.environ["DATABASE_URL"]], check=True)
-
-
 def upload(model):
     """Returns the network's path. The model may be a download."""
     body = b'{"name":"Region","model":%s}' % (model if isinstance(model, bytes) else encode(model))

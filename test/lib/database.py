@@ -1,12 +1,25 @@
-"""Brings about the database's routine cleanup at chosen moments, and times deletes."""
+"""Reaches the database directly, to fill or empty it, or to bring about its routine cleanup at a chosen moment."""
 import concurrent.futures
 import os
 import subprocess
 import time
 
-from service import call, sql, upload
+from service import upload
 
 TABLES = ["network", "total", "basin", "link", "gauge", "scenario", "rain", "merge_attempt"]
+
+# All of a history's columns but those that fill themselves in.
+HISTORY_COLUMNS = "network_id, outcome, new_basin, basins, removed_links, obstacles, names_barrier, modeler_id"
+
+
+def sql(statement):
+    subprocess.run(["psql", "-Xqv", "ON_ERROR_STOP=1", "-c", statement, os.environ["DATABASE_URL"]], check=True)
+
+
+def delete_every_network(tables=TABLES):
+    """These tables also shrink to nothing, as on a new database."""
+    sql("delete from network")
+    sql(f"vacuum full {', '.join(tables)}")
 
 
 def stop_autovacuum():
@@ -43,15 +56,3 @@ def add_networks_of_others(modelers):
         with team as (
           insert into account (name, role) select n, 'modeler' from generate_series(1, {modelers}) as n returning id)
         insert into network (name, owner_id, levels) select 'Other', id, array[0] from team, generate_series(1, 1000)""")
-
-
-def time_delete(network):
-    started = time.monotonic()
-    call(204, "DELETE", network)
-    return time.monotonic() - started
-
-
-def delete_about_as_quickly(network, seconds_when_new):
-    """The margin is for a machine that's busy with the other scripts."""
-    took, allowed = time_delete(network), 3 * seconds_when_new + 5
-    assert took < allowed, f"the delete took {took:.0f} s, and may take {allowed:.0f} s"
