@@ -8,8 +8,9 @@ import os
 import sys
 
 sys.path.insert(0, os.path.join(os.path.dirname(os.path.realpath(__file__)), "../test/lib"))
+from checks import coarsen
 from models import CHANNEL, DIKE, channels_along, diked_row, linked_basins
-from service import call, coarsen, copy_of, running, upload
+from service import call, copy_of, running, upload
 
 
 def names(count):

@@ -7,8 +7,9 @@ import os
 import sys
 
 sys.path.insert(0, os.path.join(os.path.dirname(os.path.realpath(__file__)), "../test/lib"))
+from checks import merge_all_but_last
 from models import diked_row
-from service import merge_all_but_last, running
+from service import running
 
 with running():
     merge_all_but_last(diked_row(count=130_000, levels=1, steps=0))

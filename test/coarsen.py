@@ -5,8 +5,9 @@ import random
 import sys
 
 sys.path.insert(0, os.path.join(os.path.dirname(os.path.realpath(__file__)), "lib"))
+from checks import coarsen
 from models import CHANNEL, DIKE, channels_along, linked_basins
-from service import coarsen, copy_of, running, upload
+from service import copy_of, running, upload
 from timing import timed
 
 
