@@ -16,9 +16,11 @@ def encode(body):
     return json.dumps(body, separators=(",", ":")).encode()
 
 
-def send(method, path, body=None):
+def send(method, path, body=None, idempotency_key=None):
     """Returns the status and the reply's bytes. A body that's already bytes is sent as it is."""
     headers = {"Authorization": f"Bearer {TOKEN}", "Content-Type": "application/json"}
+    if idempotency_key:
+        headers["Idempotency-Key"] = idempotency_key
     data = body if body is None or isinstance(body, bytes) else encode(body)
     started = time.monotonic()
     try:
