@@ -1,50 +1,88 @@
 # Drainage model simplifier
 
-An HTTP service on Postgres that makes a drainage model coarser. A modeler uploads a network of
-basins, copies it, and merges neighboring basins of the copy. The service adds up their land and
-storage, removes the links between them, and reattaches the other links, the gauges and the rain.
-Reviewers can trace each new basin to its originals, and see what prevented a merge. The service can
-also choose the groups, and coarsen a whole network in one request.
+Flood modelers describe low-lying land as basins that are joined by channels, pumps and barriers.
+They often need a coarser model that runs faster, and this HTTP service makes one. It keeps its data
+in Postgres.
 
-## Running it
+A modeler uploads a network of basins, copies it, and merges neighboring basins of the copy. They can
+name the basins for each merge, or have the service choose, and coarsen the whole copy in one request.
+The service adds up the basins' land and storage, removes the links between them, and reattaches the
+other links, the gauges and the rain. It never merges across a protected barrier. Reviewers can trace
+each new basin to its originals, and see what prevented a merge.
 
-Postgres 14 or later has to be installed. This serves it on a development database:
+## Trying it
 
-    export ADMIN_TOKEN=$(openssl rand -hex 16)
-    stet run
+You need Stet, Postgres 14 or later, and curl 7.82 or later. Run all of these commands in one shell,
+from this folder. Each reply is shown under its command, with line breaks added and `…` for the time.
 
-`stet release` builds it for the database that `DATABASE_URL` names. `HOST` and `PORT` say where it
-listens, and `HOSTS` lists the names that it answers to. Keep `SQL_POOL` at 16 or more, or one
-account can hold every connection.
+First start the server in the background, and wait for it. It makes a development database of its own.
 
-In a shell with the same `ADMIN_TOKEN`, upload [the sample](examples/polder.json) and copy it:
+    export ADMIN_TOKEN=a-token-for-trying-it-out
+    stet run > server.log 2>&1 &
+    curl -s --retry 600 --retry-delay 1 --retry-connrefused 127.0.0.1:8080/healthz
+    # ok
 
-    api() { path=$1; shift; curl -s -H "Authorization: Bearer $ADMIN_TOKEN" "127.0.0.1:8080$path" "$@"; echo; }
+Upload [the sample polder](examples/polder.json), which has five basins, and copy it.
+
+    api() { route=$1; shift; curl -s -H "Authorization: Bearer $ADMIN_TOKEN" "127.0.0.1:8080$route" "$@"; echo; }
     api /networks --json @examples/polder.json
+    # {"id":1,"name":"Polder","owner_id":1,"created_at":"…"}
     api /networks/1/copies --json '{"name": "Coarse"}'
+    # {"id":2,"name":"Coarse","owner_id":1,"original_id":1,"created_at":"…"}
 
-The first merge is made, and the second is refused because of the dike:
+Merge north and south. The ditch between them is removed.
 
     api /networks/2/merges --json '{"basins": ["north", "south"], "new_basin": "fields"}'
+    # {"id":1,"outcome":"merged","new_basin":"fields","basins":["north","south"],
+    #  "removed_links":[{"id":"ditch","kind":"channel","from":"north","to":"south"}],
+    #  "modeler_id":1,"created_at":"…"}
+
+The town can't join them, because it's behind a protected dike.
+
     api /networks/2/merges --json '{"basins": ["fields", "town"], "new_basin": "all"}'
-    api /networks/2/model
+    # {"error":"those basins can't be merged","code":"merge_refused","id":2,"outcome":"refused",
+    #  "new_basin":"all","basins":["fields","town"],"removed_links":[],"obstacles":{
+    #  "protected_barriers":[{"id":"dike","kind":"barrier","from":"fields","to":"town","protected":true}],
+    #  "target_levels":[],"unreachable":[]},"modeler_id":1,"created_at":"…"}
 
-Then review it, and give a colleague an account:
+Have the service merge whatever else it can.
 
-    api /networks/2/trace/fields
-    api '/networks/2/merges?outcome=refused&basin=south'
-    api /accounts --json '{"name": "Rex", "role": "reviewer"}'
-    api /accounts/2/token -X POST
+    api /networks/2/coarsen --json '{"prefix": "c", "target_basins": 1}'
+    # {"basins_before":4,"basins_after":3,"merges":[{"new_basin":"c1","basins":["east","town"],
+    #  "removed_links":[{"id":"culvert","kind":"channel","from":"east","to":"town"}]}],
+    #  "refusals":[{"new_basin":"c2","basins":["c1","fields"],"obstacles":{
+    #  "protected_barriers":[{"id":"dike","kind":"barrier","from":"fields","to":"c1","protected":true}],
+    #  "target_levels":[],"unreachable":[]}}]}
 
-Or let the service choose. This previews a coarsening of the upload, and then makes it in a new copy:
+Trace the three basins that are left to their originals. Then save the coarser model, and stop the server.
 
-    api /networks/1/coarsen/preview --json '{"prefix": "c", "target_basins": 1}'
-    api /networks/1/copies --json '{"name": "Coarser"}'
-    api /networks/3/coarsen --json '{"prefix": "c", "target_basins": 1}'
+    api /networks/2/trace
+    # {"basins":[{"id":"c1","originals":["east","town"]},{"id":"fields","originals":["north","south"]},
+    #  {"id":"river","originals":["river"]}]}
+    api /networks/2/model > coarse.json
+    kill $!
+
+The development database is kept, so the ids are higher on a second try. To start again from 1, remove
+the folder that the top of server.log names.
+
+## Running it for a team
+
+`stet release` builds the server, which takes its settings from these environment variables.
+
+| Variable | What it is |
+|-|-|
+| `ADMIN_TOKEN` | The first admin's bearer token. It needs at least 16 bytes, and should be random, as from `openssl rand -hex 16` |
+| `DATABASE_URL` | The address of the Postgres database. The server makes and upgrades its own tables |
+| `HOST`, `PORT` | Where it listens, which is 127.0.0.1:8080 by default |
+| `HOSTS` | The names that it answers to |
+| `SQL_POOL` | How many connections it makes to the database. Keep it at 16 or more, or one account can hold them all |
+
+The admin then adds an account for each colleague, and hands them its token. A `reviewer` may read
+every network, a `modeler` may also write, and an `admin` may also manage accounts.
 
 ## Routes
 
-A `reviewer` may read, a `modeler` may also write, and an `admin` may also manage accounts.
+Every route but `/healthz` needs a token, in the header `Authorization: Bearer TOKEN`.
 
 | Route | What it does |
 |-|-|
@@ -64,24 +102,22 @@ A `reviewer` may read, a `modeler` may also write, and an `admin` may also manag
 | `POST /accounts/:id/token` | Gives the account a new bearer token, which ends its last. For account 1, change `ADMIN_TOKEN` instead |
 | `GET /healthz` | Says whether the server is up |
 
-A list takes `limit` (up to 100), and `after`, which is the last page's `next`. A page of the
-history has fewer entries if they're large, so go on until there's no `next`. An error has an
-`error`, and may have a `code` and a `field`.
+### Lists and errors
 
-The history's `basin` filter follows a basin forward. It lists the merge that made that basin, if any,
-and each entry whose `basins` has it, or one that it had by then gone into. It doesn't list what
-happened to other basins before they joined it. A refusal made no basin, so its `new_basin` is ignored.
+A list takes `limit`, which is 1 to 100, and `after`, which is the last page's `next`. A page of the
+history has fewer entries if they're large, so go on until there's no `next`.
 
-A write other than a new token can be retried safely under an `Idempotency-Key` header. The retry
-gets the first reply, even for a refusal that has since been dropped. If that was over 1 MiB or its
-network has been deleted, it gets 409 `already_done`, or `already_refused` for a refusal.
+An error has an `error` that says what's wrong, and may have a `code` and the `field` at fault.
 
-A merge gets 201 with its `removed_links`, or 409 `merge_refused` with all of its `obstacles`:
-`protected_barriers`, the `target_levels` if they differ, and the basins that are `unreachable` from
-the first one listed. Either way it's added to the copy's history. A full history drops earlier
-refusals to make room, and `dropped_refusals` says how many it has lost.
+### Merging by hand
 
-A coarsening and its preview take these, of which `max_area` or `target_basins` is needed:
+A merge that's made gets 201 with its `removed_links`. One that's refused gets 409 `merge_refused`
+with all of its `obstacles`. Those are the `protected_barriers`, the `target_levels` if they differ,
+and the basins that are `unreachable` from the first one listed.
+
+### Coarsening
+
+A coarsening and its preview take these fields, and need `max_area` or `target_basins`.
 
 | Field | What it is |
 |-|-|
@@ -92,17 +128,39 @@ A coarsening and its preview take these, of which `max_area` or `target_basins` 
 | `keep_basins` | Basins to leave unmerged, none by default. An unknown one gets 409 `unknown_basin` |
 | `keep_pumps` | Whether every pump has to survive, true by default |
 
-Both get 200 with `basins_before`, `basins_after`, the `merges`, and the `refusals` that show what
-protected barriers prevented. Each has its `new_basin` and `basins`, and its `removed_links` or
-`obstacles`. Given `min_area`, the reply also has `slivers`, the ids of the resulting basins that are
-still under it. [NOTES.md](NOTES.md) says how the groups are chosen. It takes under a second on 5,000
-basins, or several with much rain, and up to half a minute on the largest model.
+Both get 200 with `basins_before`, `basins_after`, the `merges`, and the `refusals` that show where a
+protected barrier stands in the way. Each of those has its `new_basin` and `basins`, and its
+`removed_links` or `obstacles`. Given `min_area`, the reply also has `slivers`, which are the ids of the
+resulting basins that are still under it. [NOTES.md](NOTES.md) says how the groups are chosen.
 
-A coarsening adds its merges and then its refusals to the history. It skips a refusal if, when it
-began, the history held one of exactly those two basins, in either order and under any `new_basin`.
-That drops nothing, and the reply still lists it. A merge that's refused by hand is always recorded.
+A coarsening takes under a second on 5,000 basins, or several with much rain, and up to half a minute
+on the largest model.
+
+### The history
+
+Each merge by hand is added to its copy's history, whether it's made or refused. A full history drops
+earlier refusals to make room, and the network's `dropped_refusals` says how many it has lost.
+
+A coarsening adds its merges and then its refusals. It skips a refusal if, when it began, the history
+held one of exactly those two basins, in either order and under any `new_basin`. Skipping drops
+nothing, and the reply still lists that refusal.
+
+The `basin` filter follows a basin forward. It lists the merge that made that basin, if any, and each
+entry whose `basins` has it, or one that it had by then gone into. It doesn't list what happened to
+other basins before they joined it. A refusal made no basin, so its `new_basin` is ignored.
+
+### Retries
+
+Any write but a new token can be sent again under the same `Idempotency-Key` header, without being
+made twice. That's only safe for a day. After that the key is forgotten, and the write is made again.
+
+A retry gets the first reply, even for a refusal that has since been dropped. If that reply was over
+1 MiB or its network has been deleted, the retry gets 409 `already_done`, or `already_refused` for a
+refusal. A different request under a used key gets 409 `key_reused`.
 
 ## The model
+
+A model is a JSON object of these lists. Only the first two are required.
 
 | List | Each item |
 |-|-|
@@ -121,13 +179,20 @@ Other replies may have zeros at the end. To correct a model, download it, edit i
 again. That upload is limited to 16 MiB too, and a download can be larger than the upload that it came
 from, as when that used exponents or a merge gave a longer id. One that no longer fits gets 413.
 
-[NOTES.md](NOTES.md) has the other rules.
+[NOTES.md](NOTES.md) has the service's other rules and limits.
 
 ## What's proved, and what's tested
 
+The calculations behind a merge, a coarsening and a trace are proved, which means that they hold for
+every input. The database checks the main rules again at each write. The SQL that loads and saves a
+network, and the handling of requests and replies, are only tested.
+
+`stet prove` runs the proofs, and `stet test --scripts` runs the tests. The scripts need Python 3,
+`psql` and `pg_dump`.
+
 ### Proved
 
-Of the function that works out a merge, for every model and choice of basins:
+The function that works out a merge is proved to keep these rules, for every model and choice of basins.
 
 - The total area, and the total storage at each listed level, stay exactly the same.
 - It merges if, and only if, the basins are connected, share a target level, and have no protected
@@ -141,7 +206,8 @@ Of the function that works out a merge, for every model and choice of basins:
 - Given an unused id, it leaves a valid model valid. So no two basins share an id, and every link,
   gauge and rain series is on a basin that exists.
 
-Of the function that chooses a coarsening's groups, for every model and any limits that it's given:
+The function that chooses a coarsening's groups is proved to keep these, for every model and any limits
+that it's given.
 
 - Each step takes the group of least area that may join another, and joins it to the least that it
   may. A tie goes to the group whose first basin comes first in the model.
@@ -153,7 +219,7 @@ Of the function that chooses a coarsening's groups, for every model and any limi
 It's only tested that a coarsening hands its limits to that function unchanged, and merges every group
 that was chosen. So it isn't proved that a coarsening merges all that it could, or clears any sliver.
 
-Of the function that works out a whole coarsening:
+The function that works out a whole coarsening is proved to keep these.
 
 - The total area, and the total storage at each listed level, stay exactly the same. That each new
   basin gets its own group's storage and target level is only tested.
@@ -171,7 +237,7 @@ Of the function that works out a whole coarsening:
 
 That each group is connected is checked on every call, by the function that works out a merge.
 
-Of the check on an upload, and of tracing:
+These are proved of the check on an upload, and of tracing.
 
 - The check passes if, and only if, the model's parts fit together as
   [src/validity.stet](src/validity.stet) defines. Any of such a model's basins add up to an area and
@@ -180,18 +246,17 @@ Of the check on an upload, and of tracing:
   is in the trace of exactly one of the copy's basins, the one that it was merged into. A trace lists
   nothing else. That the trace routes reply with this trace is only tested.
 
-Of the function that follows a basin forward, for any list of merges:
+The function that follows a basin forward is proved to find exactly the merges that took that basin, or
+the one that it had by then gone into, in order. That the `basin` filter then lists the right entries
+is only tested.
 
-- It finds exactly the merges that took that basin, or the one that it had by then gone into, in order.
-  That the `basin` filter then lists the right entries is only tested.
-
-Of the function that makes room for a new refusal, for any earlier refusals:
+The function that makes room for a new refusal is proved to keep these, for any earlier refusals.
 
 - It drops just enough of them to bring the history within 10,000 refusals and 256 MiB, or all of
   them if that isn't enough. It drops none while there's room.
 - Those that name no protected barrier go first, oldest first, and then the others, oldest first.
 
-Of every route, including any that's added later:
+These are proved of every route, including any that's added later.
 
 - A network's contents are only written by the request that creates it, or after it has been locked
   as the caller's own and found to be a copy. So no route can change an upload's contents.
@@ -214,7 +279,8 @@ that panics or runs out of time, though that saves nothing.
 
 ### Checked by the database
 
-Whichever route or program writes, a transaction is refused unless:
+Whichever route or program writes, the database refuses a transaction that would break one of these.
+[src/schema.sql](src/schema.sql) shows how.
 
 - A copy has its upload's levels and total area, and the same total storage at each level.
 - Each original is either a basin of the copy, or named by one merge in its history. No merge reuses
@@ -226,29 +292,36 @@ Whichever route or program writes, a transaction is refused unless:
 
 Storage, originals, links, gauges, scenarios and rain are compared by running checksums of 64-bit
 hashes, so that a merge doesn't have to read the whole network. Those catch a mistake, but not a
-forgery, a `truncate` or a write to the checksums' own table. They don't check which basin a link, a
-gauge or rain is on, a pump's direction, or whether a merge was allowed. Triggers check exactly that each
-one's basin and scenario exist, and refuse a `truncate` of the basins or the scenarios.
+forgery or a write to the checksums' own table. They don't check which basin a link, a gauge or rain is
+on, a pump's direction, or whether a merge was allowed. Triggers check exactly that each one's basin and
+scenario exist.
+
+The database refuses a `truncate` of the networks, the basins or the scenarios. It doesn't notice one
+of the links, the gauges, the rain or the history.
 
 ### Only tested
 
-- That the statements load, lock and save the right rows, and that a valid request is accepted.
-- Reading a request, the limits on single values, and the field that an error names.
-- The JSON of each reply, the summary, listing the history, and the merges that a trace lists.
-- That a download's numbers are in their shortest form, and that uploading it gives the same model.
-- Noticing that a history is full, finding its earlier refusals with their sizes and barriers, and
-  deleting and counting the ones that were chosen.
-- That a coarsening leaves the same model, traces, history and `dropped_refusals` as merging by hand,
-  and is saved whole or not at all. That includes picking out the part of the model to save, and
-  skipping just the refusals that the history already has.
-- Finding the ids that a network once had, and taking the lowest number for a new one. The order of a
-  coarsening's merges and refusals, that no pair is refused twice or across target levels, and a
-  refusal's `new_basin`.
-- Signing in, roles, who owns a network, deleting one and how long that takes, and the quotas.
-- That writes take turns, and that one account's requests don't hold up another's.
+- Tests check that the statements load, lock and save the right rows, and that a valid request is
+  accepted.
+- They cover reading a request, the limits on single values, and the field that an error names.
+- They cover the JSON of each reply, the summary, the lists, and the merges that a trace lists.
+- They check that a download's numbers are in their shortest form, and that uploading it gives the
+  same model.
+- They check that a full history is noticed, that its earlier refusals are found with their sizes and
+  barriers, and that the chosen ones are deleted and counted.
+- They check that a coarsening leaves the same model, traces, history and `dropped_refusals` as merging
+  by hand, and is saved whole or not at all. That includes picking out the part of the model to save,
+  and skipping just the refusals that the history already has.
+- They check that a coarsening finds the ids that a network once had, and takes the lowest number for
+  a new one. They also check the order of its merges and refusals, a refusal's `new_basin`, and that no
+  pair is refused twice or across target levels.
+- They cover starting up, signing in, roles, retries, the quotas, who owns a network, and deleting one,
+  including how long that takes.
+- They check that writes take turns, and that one account's requests don't hold up another's.
 
-The tests compare the server's merges, coarsenings, refusals, models, history and traces with a plain
-model of the rules. They race writes with each other, start reads at every stage of a merge or a delete,
-crash the server during a merge and a coarsening, send the database writes that it has to refuse, and
-run models of the largest size. Scripts time the routes on databases with different pasts, and the
-`basin` filter on the largest history. Those in slow/ aren't part of the gate. The scripts need `psql`.
+The tests in src/scenes/ compare the server's merges, coarsenings, refusals, models, history and traces
+with a plain model of the rules. They race writes with each other, start reads at every stage of a merge
+or a delete, crash the server during a merge and a coarsening, and send the database writes that it has
+to refuse. The scripts in test/ run models of the largest size, time the routes on databases with
+different pasts, and time the `basin` filter on the largest history. Those in slow/ take longer, so
+`stet test` leaves them out.
