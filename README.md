@@ -183,9 +183,9 @@ from, as when that used exponents or a merge gave a longer id. One that no longe
 
 ## What's proved, and what's tested
 
-The calculations behind a merge, a coarsening and a trace are proved, which means that they hold for
-every input. The database checks the main rules again at each write. The SQL that loads and saves a
-network, and the handling of requests and replies, are only tested.
+The main rules for working out a merge, a coarsening and a trace are proved, so they hold for every
+input. At each write, the database also checks that a copy has lost nothing. The SQL that loads and
+saves a network, and the reading of requests and writing of replies, are only tested.
 
 `stet prove` runs the proofs, and `stet test --scripts` runs the tests. The scripts need Python 3,
 `psql` and `pg_dump`.
